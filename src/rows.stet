@@ -1,0 +1,34 @@
+// Rows, and the changes that a transaction makes to them.
+
+pub data RowId { table: Text, key: Text }
+
+pub RowId is Shown {
+  fn text(self) -> Text { "{@table}/{@key}" }
+}
+
+pub data UniqueValue { table: Text, column: Text, value: Text }
+
+pub UniqueValue is Shown {
+  fn text(self) -> Text { "{@table}.{@column}={@value}" }
+}
+
+// A cell carries its own constraint, so a node can certify a row without looking at a schema.
+pub type Cell =
+  | null
+  | text(Text)
+  | number(Int)
+  | unique(UniqueValue)  // No other row may have this cell.
+  | reference(RowId)     // This parent has to exist.
+
+pub type Row = List<Cell>
+
+pub type Change = put(Row) | delete
+
+// What a transaction leaves in each row that it wrote.
+pub type Changes = Map<RowId, Change>
+
+pub spec fn Change.stores(self, cell: Cell) -> Bool { self is :put(row) and row.has(cell) }
+
+pub fn Change.row(self) -> Row? {
+  if self is :put(row) { row } else { none }
+}
