@@ -32,3 +32,22 @@ pub spec fn Change.stores(self, cell: Cell) -> Bool { self is :put(row) and row.
 pub fn Change.row(self) -> Row? {
   if self is :put(row) { row } else { none }
 }
+
+// Lists each cell that the changes store, with its row.
+pub fn cells_of(changes: Changes) -> List<(RowId, Cell)> {
+  claim every id: RowId, cell: Cell {
+    result.has((id, cell)) == (changes.get(id) is some(change) and change.stores(cell))
+  }
+
+  var cells = List<(RowId, Cell)>()
+  for changed, change in changes {
+    invariant every id: RowId, cell: Cell {
+      cells.has((id, cell))
+        == (not _rest.has(id) and changes.get(id) is some(done) and done.stores(cell))
+    }
+
+    if change is :put(row) { cells.append(row.map(cell => (changed, cell))) }
+  }
+
+  cells
+}

@@ -86,3 +86,12 @@ pub fn Store.write(edit self, id: RowId, change: Change) {
     @rows[id] = row
   }
 }
+
+pub fn Store.write_all(edit self, changes: Changes) {
+  claim every id: RowId {
+    @rows.get(id)
+      == if changes.get(id) is some(change) { change.row() } else { (old @rows).get(id) }
+  }
+
+  for id, change in changes { @write(id, change) }
+}
