@@ -1,0 +1,123 @@
+// The certification test, and the history of commits that it looks for conflicts in.
+import ./conflicts { Touch, clash, makes, rows_clash, touches }
+import ./rows { Changes, RowId }
+
+// What a node submits for a transaction. `snapshot` is how many commits its copy had when the
+// transaction began, so the commits from that index on are concurrent with it.
+pub data WriteSet { name: Text, snapshot: Size, changes: Changes }
+
+// A commit, and the row of it that made some touch.
+pub data Mark { index: Size, name: Text, row: RowId }
+
+// The loser's `row` makes `touch`, and the winner made its rival.
+pub data Conflict { row: RowId, touch: Touch, winner: Mark }
+
+pub type Verdict =
+  | commit
+  | conflict(Conflict)
+  | too_old  // The history that it needs was pruned, since its node reported a false horizon.
+
+pub type Certifier {
+  pub readonly commits: Size = 0,
+  pub readonly floor: Size = 0,                    // Commits below this index have been pruned.
+  pub readonly history: Map<Touch, Mark> = Map(),  // The latest commit to make each touch.
+  // Every commit, never pruned, for the claims to measure the history against.
+  pub readonly committed: ProofOnly<List<WriteSet>> = proof_only([]),
+}
+  claim @committed.size == @commits
+  // Every mark is true.
+  claim every touch, mark in @history {
+    mark.index < @committed.size
+      and @committed[mark.index].name == mark.name
+      and makes(@committed[mark.index].changes, mark.row, touch)
+  }
+  // Nothing from the floor on is forgotten.
+  claim every index in @floor..@committed.size {
+    every row: RowId, touch: Touch {
+      if makes(@committed[index].changes, row, touch) {
+        @history.get(touch) is some(mark) and mark.index >= index
+      }
+    }
+  }
+
+pub fn Certifier.new() -> Certifier { Certifier {} }
+
+// Whether nothing that has committed since the transaction began conflicts with it.
+pub spec fn Certifier.is_unopposed(self, candidate: WriteSet) -> Bool {
+  every index in candidate.snapshot..@committed.size {
+    not clash(candidate.changes, @committed[index].changes)
+  }
+}
+
+// Whether the winner committed after the loser began, and the two rows that are named do conflict.
+pub spec fn Certifier.is_real(self, loser: WriteSet, conflict: Conflict) -> Bool {
+  winner = conflict.winner
+  loser.snapshot <= winner.index < @committed.size
+    and @committed[winner.index].name == winner.name
+    and rows_clash(loser.changes, conflict.row, @committed[winner.index].changes, winner.row)
+}
+
+pub fn Certifier.verdict(self, candidate: WriteSet) -> Verdict {
+  claim (result is :too_old) == (candidate.snapshot < @floor)
+  claim (result is :commit) == (candidate.snapshot >= @floor and @is_unopposed(candidate))
+  claim if result is :conflict(conflict) { @is_real(candidate, conflict) }
+
+  if candidate.snapshot < @floor { return :too_old }
+  for (row, touch) in touches(candidate.changes) {
+    if @history.get(touch.rival()) is some(winner) and winner.index >= candidate.snapshot {
+      return :conflict(Conflict { row, touch, winner })
+    }
+  }
+
+  prove every index in candidate.snapshot..@committed.size {
+    not clash(candidate.changes, @committed[index].changes)
+  } by {
+    conflicts.clash_has_rivals(candidate.changes, @committed[index].changes)
+  }
+
+  :commit
+}
+
+pub fn Certifier.record(edit self, commit: WriteSet) {
+  claim identical(@committed, old @committed + [commit])
+  claim @floor == old @floor
+
+  mark_touches(edit @history, commit, @commits)
+  @commits += 1
+  @committed = proof_only(@committed + [commit])
+}
+
+fn mark_touches(edit history: Map<Touch, Mark>, commit: WriteSet, index: Size) {
+  claim every touch: Touch {
+    history.get(touch) == (old history).get(touch) or is_marked(history, touch, commit, index)
+  }
+
+  claim every row: RowId, touch: Touch {
+    if makes(commit.changes, row, touch) { is_marked(history, touch, commit, index) }
+  }
+
+  made = touches(commit.changes)
+  for at, (row, next) in made {
+    invariant every touch: Touch {
+      history.get(touch) == (old history).get(touch) or is_marked(history, touch, commit, index)
+    }
+
+    invariant every (_, touch) in made[..at] { is_marked(history, touch, commit, index) }
+
+    history[next] = Mark { index, name: commit.name, row }
+  }
+}
+
+spec fn is_marked(history: Map<Touch, Mark>, touch: Touch, commit: WriteSet, index: Int) -> Bool {
+  mark = history.get(touch) else return false
+  mark.index == index and mark.name == commit.name and makes(commit.changes, mark.row, touch)
+}
+
+pub fn Certifier.prune(edit self, floor: Size) {
+  claim @floor == max(floor, old @floor)
+  claim identical(@committed, old @committed)
+
+  if floor <= @floor { return }
+  @floor = floor
+  @history.retain((_, mark) => mark.index >= floor)
+}

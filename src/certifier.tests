@@ -1,0 +1,49 @@
+import ./rows { Change }
+import ./samples { delete, email, order, put_order, put_user, user }
+
+fn write_set(name: Str, snapshot: Size, change: (RowId, Change)) -> WriteSet {
+  WriteSet { name, snapshot, changes: Map.of_pairs([change]) }
+}
+
+// The verdict on the second of two transactions that began together.
+fn race(first: (RowId, Change), second: (RowId, Change)) -> Verdict {
+  var certifier = Certifier.new()
+  certifier.record(write_set("first", 0, first))
+  certifier.verdict(write_set("second", 0, second))
+}
+
+fn lost(row: RowId, touch: Touch, winning_row: RowId) -> Verdict {
+  :conflict(Conflict { row, touch, winner: Mark { index: 0, name: "first", row: winning_row } })
+}
+
+test "the earlier write to a row wins" {
+  expect race(put_user(1, "a"), put_user(1, "b")) == lost(user(1), :writes(user(1)), user(1))
+  expect race(delete(user(1)), put_user(1, "b")) == lost(user(1), :writes(user(1)), user(1))
+}
+
+test "the earlier use of a unique value wins" {
+  expect race(put_user(1, "a"), put_user(2, "a")) == lost(user(2), :takes(email("a")), user(1))
+}
+
+test "of a new child and the delete of its parent, the earlier wins" {
+  expect race(delete(user(1)), put_order(7, 1)) == lost(order(7), :refers_to(user(1)), user(1))
+  expect race(put_order(7, 1), delete(user(1))) == lost(user(1), :deletes(user(1)), order(7))
+}
+
+test "a child doesn't conflict with a sibling, or with an update of its parent" {
+  expect race(put_order(7, 1), put_order(8, 1)) == :commit
+  expect race(put_order(7, 1), put_user(1, "b")) == :commit
+  expect race(put_user(1, "b"), put_order(7, 1)) == :commit
+}
+
+test "pruning drops just the commits that every later snapshot has seen" {
+  var certifier = Certifier.new()
+  certifier.record(write_set("first", 0, put_user(1, "a")))
+  certifier.record(write_set("second", 0, put_user(2, "b")))
+  certifier.prune(1)
+  expect certifier.history.keys() == [:writes(user(2)), :takes(email("b"))]
+  expect certifier.verdict(write_set("t", 1, put_user(1, "c"))) == :commit
+  expect certifier.verdict(write_set("t", 1, put_user(2, "c"))) is :conflict(_)
+  expect certifier.verdict(write_set("t", 2, put_user(2, "c"))) == :commit
+  expect certifier.verdict(write_set("t", 0, put_user(1, "c"))) == :too_old
+}
