@@ -126,14 +126,19 @@ pub fn Database.row_after(self, changes: Changes, id: RowId) -> Row? {
   if changes.get(id) is some(change) { change.row() } else { @store.rows.get(id) }
 }
 
+// Whether this is `before` with these changes, and no others.
+pub spec fn Database.is_after(self, before: Database, changes: Changes) -> Bool {
+  every id: RowId {
+    @store.rows.get(id)
+      == if changes.get(id) is some(change) { change.row() } else { before.store.rows.get(id) }
+  }
+}
+
 pub fn Database.commit(edit self, changes: Changes) {
   // Certification should already have ensured this. If a bug ever gets past it, stopping is better
   // than committing a broken state.
   require @violation(changes) is none
-  claim every id: RowId {
-    @store.rows.get(id)
-      == if changes.get(id) is some(change) { change.row() } else { (old @store.rows).get(id) }
-  }
+  claim @is_after(old self, changes)
 
   @store.write_all(changes)
 }

@@ -1,0 +1,78 @@
+// The state that every node builds from the ordered stream. It depends on nothing else, so nodes
+// that have read the same entries have the same rows and history, and reach the same verdicts.
+part proofs/replica
+
+import ./certifier { Certifier, Verdict, WriteSet }
+import ./database { Database }
+import ./transaction { Transaction }
+
+pub type Replica {
+  pub readonly database: Database,
+  pub readonly certifier: Certifier,
+  // For each node, the oldest snapshot that it has said it may still submit.
+  horizons: List<Size>,
+}
+
+pub fn Replica.new(nodes: Size) -> Replica {
+  Replica { database: Database.new(), certifier: Certifier.new(), horizons: List.filled(nodes, 0) }
+}
+
+// Whether certification alone is enough to keep this write set from breaking a constraint. That's
+// claimed of a new write set, and to stay true whatever is certified or pruned after it began.
+pub spec fn Replica.is_safe(self, candidate: WriteSet) -> Bool {
+  candidate.snapshot <= @certifier.commits
+    and if @certifier.is_unopposed(candidate) { @database.allows(candidate.changes) }
+}
+
+pub fn Replica.begin(self, request: Transaction) -> WriteSet {
+  claim if succeeds { result.snapshot == @certifier.commits and @is_safe(result) }
+
+  WriteSet { name: request.name, snapshot: @certifier.commits, changes: request.run(@database) }
+}
+
+pub fn Replica.certify(edit self, candidate: WriteSet) -> Verdict uses nothing {
+  claim result == (old @certifier).verdict(candidate)
+  claim if result is :commit {
+    identical(@certifier.committed, old @certifier.committed + [candidate])
+      and @database.is_after(old @database, candidate.changes)
+  } else {
+    identical(self, old self)
+  }
+
+  claim if result is :commit and (old self).is_safe(candidate) {
+    (old @database).allows(candidate.changes)
+  }
+
+  claim every other: WriteSet {
+    if (old self).is_safe(other) { @is_safe(other) }
+  }
+
+  verdict = @certifier.verdict(candidate)
+  if verdict is not :commit { return verdict }
+
+  spec before = self
+
+  // allow(slow-guard): The constraints are checked again on purpose, for the changed rows only.
+  @database.commit(candidate.changes)
+  @certifier.record(candidate)
+  prove every other: WriteSet {
+    if before.is_safe(other) { @is_safe(other) }
+  } by {
+    stays_safe(before, self, candidate, other)
+  }
+
+  :commit
+}
+
+// History is pruned up to the lowest horizon. Horizons come through the stream, so every node
+// prunes the same commits at the same point in it.
+pub fn Replica.note_horizon(edit self, node: Size, horizon: Size) uses nothing {
+  claim identical(@database, old @database)
+  claim identical(@certifier.committed, old @certifier.committed)
+  claim every other: WriteSet {
+    if (old self).is_safe(other) { @is_safe(other) }
+  }
+
+  @horizons[node] = horizon
+  @certifier.prune(@horizons.min() else panic("this node has a horizon"))
+}
