@@ -5,6 +5,8 @@
 // leader is an "accept", and from anyone else an "accepted". So a lost message needs no special
 // retry, since the next status says all that it did.
 
+part proofs/agreement
+
 // Ballot b is led by member b % size.
 pub type Ballot = Size
 
@@ -76,6 +78,16 @@ pub fn Member.can_propose(self) -> Bool {
 
 // The vote with the highest ballot in the open slot.
 fn Member.latest_vote<T: Copy + Owned>(self) -> Vote<T>? {
+  claim if result is some(vote) {
+    vote.slot == @decided.size and any status in @known { identical(status.vote, result) }
+  }
+
+  claim every status in @known {
+    if status.vote is some(vote) and vote.slot == @decided.size {
+      result is some(best) and best.ballot >= vote.ballot
+    }
+  }
+
   var latest: Vote<T>? = none
   for status in @known {
     vote = status.vote else continue

@@ -55,3 +55,15 @@ test "catching up skips what's known, and leaves no gap" {
   member.learn(4, [5])
   expect member.decided == [1, 2, 3]
 }
+
+test "the proof's adversary can reach a decision" {
+  members = members_after(3, [
+    (0, :propose(7)),
+    (0, :send),
+    (1, :hear(0)),
+    (1, :follow),
+    (1, :decide),
+    (2, :learn(1, 0, 1)),
+  ])
+  expect members.map(member => member.decided.first()) == [none, 7, 7]
+}
