@@ -38,7 +38,7 @@ fn Status.has_vote(self, slot: Size, ballot: Ballot) -> Bool {
 }
 
 // Each part only grows over a member's life, so this orders its statuses by age.
-fn Status.progress(self) -> (Int, Int, Int) {
+pub fn Status.progress(self) -> (Int, Int, Int) {
   (@promised, @vote?.ballot else -1, @vote?.slot else -1)
 }
 

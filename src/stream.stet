@@ -1,0 +1,176 @@
+// One node's end of the majority-ordered stream. Any node may submit an entry, and every node
+// delivers it once, in the same place, and after the entries that its node submitted before it.
+//
+// Paxos orders batches of entries. This adds what Paxos needs to get anywhere on a bad network:
+// resending, catching up, and replacing a leader that has gone quiet.
+import ./paxos { Ballot, Member, Status }
+
+// These bound the size of a message. What doesn't fit goes in a later one.
+const submissions_per_message = 256
+const batches_per_message = 64
+
+// A tick is the longest that a message takes, and a new leader needs five hops to order an entry.
+const base_patience = 8
+
+// `sequence` counts the origin's submissions, so that one that's resent can be recognized.
+pub data Submission<T: Owned> { origin: Size, sequence: Size, entry: Frozen<T> }
+
+pub type Batch<T: Owned> = Frozen<List<Submission<T>>>
+
+// Each message says all that's outstanding, so any may be lost, repeated or overtaken.
+pub type Message<T: Owned> {
+  pub readonly from: Size,
+  pub readonly to: Size,
+  status: Status<Batch<T>>,
+  decided: Size,  // How many slots the sender has decided.
+  first_slot: Size,
+  batches: List<Batch<T>>,  // Decisions that the receiver seems to lack, from `first_slot` on.
+  submissions: List<Submission<T>>,  // What the sender is waiting for, if the receiver leads.
+}
+
+// What was last heard from another node.
+type Peer<T: Owned> { decided: Size = 0, submissions: List<Submission<T>> = [] }
+
+pub type Stream<T: Owned> {
+  // These survive a crash.
+  pub readonly member: Member<Batch<T>>,
+  outbox: Deque<Submission<T>>,  // This node's submissions, until they're delivered.
+  delivered: List<Size>,         // How many of each node's submissions have been delivered.
+  delivered_slots: Size = 0,
+
+  // These don't.
+  peers: List<Peer<T>>,
+  timer: ElectionTimer = ElectionTimer {},
+  has_news: Bool = false,
+}
+
+pub fn Stream.new<T: Copy + Owned>(id: Size, nodes: Size) -> Stream<T> {
+  Stream {
+    member: Member<Batch<T>>(id, nodes),
+    outbox: Deque(),
+    delivered: List.filled(nodes, 0),
+    peers: List.filled(nodes, Peer<T> {}),
+  }
+}
+
+pub fn Stream.is_waiting(self) -> Bool { not @outbox.is_empty() }
+
+pub fn Stream.submit<T: Copy + Owned>(edit self, take entry: T) {
+  sequence = @delivered[@member.id] + @outbox.size
+
+  // If others are waiting already, this one can go with the next tick or decision.
+  if not @is_waiting() { @has_news = true }
+  @outbox.push_back(Submission { origin: @member.id, sequence, entry: Frozen.of(entry) })
+}
+
+pub fn Stream.receive<T: Copy + Owned>(edit self, take message: Message<T>) {
+  promised = @member.status().promised
+  @member.hear(message.from, message.status)
+  if @member.status().promised != promised { @has_news = true }
+  @member.learn(message.first_slot, message.batches)
+
+  edit peer = @peers[message.from]
+  peer.decided = max(peer.decided, message.decided)
+  if not message.submissions.is_empty() { peer.submissions = take message.submissions }
+}
+
+pub fn Stream.tick(edit self) {
+  @has_news = true
+  if @is_waiting() and @timer.expires(@member.status().promised) { @member.campaign() }
+}
+
+pub fn Stream.restart(edit self) {
+  @member.restart()
+  for edit peer in @peers { peer = Peer {} }
+  @timer = ElectionTimer {}
+}
+
+// Takes every step that's now possible, and returns the submissions that are next in the stream.
+pub fn Stream.advance<T: Copy + Owned>(edit self) -> List<Submission<T>> {
+  var ready = List<Submission<T>>()
+  loop {
+    before = (@member.status().progress(), @delivered_slots)
+    @member.follow()
+    @member.decide()
+    @deliver(edit ready)
+    @propose()
+    if (@member.status().progress(), @delivered_slots) == before { return ready }
+    @has_news = true
+  }
+}
+
+fn Stream.deliver<T: Copy + Owned>(edit self, edit ready: List<Submission<T>>) {
+  for batch in @member.decided[@delivered_slots..] {
+    ready.append(in_sequence(edit @delivered, batch))
+  }
+
+  @delivered_slots = @member.decided.size
+  while @outbox.first() is some(oldest) and oldest.sequence < @delivered[@member.id] {
+    _ = @outbox.pop_front()
+    @timer = ElectionTimer {}
+  }
+}
+
+fn Stream.propose<T: Copy + Owned>(edit self) {
+  if not @member.can_propose() { return }
+  var counts = copy @delivered
+  var batch = in_sequence(edit counts, @oldest_submissions())
+  for peer in @peers { batch.append(in_sequence(edit counts, peer.submissions)) }
+  if not batch.is_empty() { @member.propose(Frozen.of(batch)) }
+}
+
+// Keeps each submission that's the next one from its origin, and counts it.
+fn in_sequence<T: Copy + Owned>(
+  edit counts: List<Size>,
+  offered: [Submission<T>],
+) -> List<Submission<T>> {
+  var kept = List<Submission<T>>()
+  for submission in offered {
+    if submission.sequence != counts[submission.origin] { continue }
+    counts[submission.origin] += 1
+    kept.push(submission)
+  }
+
+  kept
+}
+
+fn Stream.oldest_submissions<T: Copy + Owned>(self) -> List<Submission<T>> {
+  List.filled_by(min(@outbox.size, submissions_per_message), at => @outbox[at])
+}
+
+// A message for each other node, if there's anything to tell them.
+pub fn Stream.take_messages<T: Copy + Owned>(edit self) -> List<Message<T>> {
+  var messages = List<Message<T>>()
+  if not replace(edit @has_news, false) { return messages }
+  for to in 0..@peers.size {
+    if to != @member.id { messages.push(@message_for(to)) }
+  }
+
+  messages
+}
+
+fn Stream.message_for<T: Copy + Owned>(self, to: Size) -> Message<T> {
+  first_slot = min(@peers[to].decided, @member.decided.size)
+  Message {
+    from: @member.id,
+    to,
+    status: @member.status(),
+    decided: @member.decided.size,
+    first_slot,
+    batches: @member.decided[first_slot..].first_items(batches_per_message),
+    submissions: if to == @member.leader() { @oldest_submissions() } else { [] },
+  }
+}
+
+// Counts the ticks that a node has waited for a leader to order anything of its own.
+type ElectionTimer { ballot: Ballot = 0, waited: Size = 0, patience: Size = base_patience }
+
+// Each new ballot gets a full wait. Waits grow with each campaign, so that however bad the network
+// is, rival candidates end up leaving each other enough time.
+fn ElectionTimer.expires(edit self, ballot: Ballot) -> Bool {
+  if replace(edit @ballot, ballot) != ballot { @waited = 0 }
+  @waited += 1
+  if @waited < @patience { return false }
+  @patience += base_patience
+  true
+}

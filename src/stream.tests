@@ -1,0 +1,82 @@
+// Three nodes, with every message that they've sent and every entry that they've delivered.
+type Group {
+  streams: List<Stream<Int>> = List.filled_by(3, id => Stream<Int>(id, 3)),
+  sent: List<Message<Int>> = [],
+  entries: List<List<Int>> = [[], [], []],
+}
+
+fn Group.flush(edit self, id: Size) {
+  for submission in @streams[id].advance() { @entries[id].push(submission.entry) }
+  @sent.append(@streams[id].take_messages())
+}
+
+// Lets these nodes talk to each other on a perfect network.
+fn Group.run(edit self, ids: [Size], ticks: Int) {
+  for _ in 0..ticks {
+    var next = @sent.size
+    for id in ids {
+      @streams[id].tick()
+      @flush(id)
+    }
+
+    while next < @sent.size {
+      if ids.has(@sent[next].to) { @deliver(next) }
+      next += 1
+    }
+  }
+}
+
+fn Group.deliver(edit self, index: Size) {
+  to = @sent[index].to
+  @streams[to].receive(@sent[index])
+  @flush(to)
+}
+
+test "a majority replaces a leader that's cut off, whose entry waits until it's back" {
+  var group = Group {}
+  group.streams[0].submit(10)
+  group.streams[1].submit(11)
+  group.run([0], 30)
+  group.run([1, 2], 30)
+  expect group.entries == [[], [11], [11]]
+  group.run([0, 1, 2], 30)
+  expect group.entries == [[11, 10], [11, 10], [11, 10]]
+}
+
+test "backlogs that are too long for one message get through" {
+  var group = Group {}
+  for entry in 0..3 * batches_per_message {
+    group.streams[0].submit(entry)
+    group.run([0, 1], 1)
+  }
+
+  for entry in 3 * batches_per_message..1000 { group.streams[2].submit(entry) }
+  group.run([0, 1, 2], 10)
+  for entries in group.entries { expect entries == List.filled_by(1000, entry => entry) }
+}
+
+type Id = Int where 0 <= it <= 2
+type Move = submit(Id) | time_out(Id) | restart(Id) | talk(Id, Id) | deliver(age: u8)
+
+test "whatever the network does, each entry is delivered once, in one order" (moves: List<Move>) {
+  var group = Group {}, submitted: List<List<Int>> = [[], [], []]
+  for entry, move in moves {
+    match move {
+      :submit(id) => {
+        submitted[id].push(entry)
+        group.streams[id].submit(entry)
+        group.flush(id)
+      }
+      :time_out(id) => group.run([id], base_patience)
+      :restart(id) => group.streams[id].restart()
+      :talk(a, b) => group.run([a, b], 1)
+      :deliver(age) => if age < group.sent.size { group.deliver(group.sent.size - 1 - age) }
+    }
+  }
+
+  group.run([0, 1, 2], 20)
+  order = group.entries[0]
+  expect group.entries == [order, order, order]
+  expect order.size == submitted.sum(own => own.size)
+  for own in submitted { expect order.filter(entry => own.has(entry)) == own }
+}
