@@ -1,10 +1,4 @@
-import ./samples { email, user }
-import ./transaction { Statement }
-
-fn sign_up(key: Int, address: Str) -> Transaction {
-  statement = Statement { row: user(key), action: :insert([:unique(email(address))]) }
-  Transaction { name: "t{key}", statements: [statement] }
-}
+import ./samples { sign_up, user }
 
 test "a commit is applied, and an abort leaves no trace" {
   var replica = Replica.new(1)

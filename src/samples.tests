@@ -1,5 +1,6 @@
 // Rows for the other tests: users with a unique email, and orders that belong to a user.
 import ./rows { Cell, Change, RowId, UniqueValue }
+import ./transaction { Statement, Transaction }
 
 pub fn user(key: Int) -> RowId { RowId { table: "users", key: "{key}" } }
 pub fn order(key: Int) -> RowId { RowId { table: "orders", key: "{key}" } }
@@ -14,3 +15,8 @@ pub fn put_order(key: Int, owner: Int) -> (RowId, Change) {
 }
 
 pub fn delete(id: RowId) -> (RowId, Change) { (id, :delete) }
+
+pub fn sign_up(key: Int, address: Str) -> Transaction {
+  statement = Statement { row: user(key), action: :insert([:unique(email(address))]) }
+  Transaction { name: "t{key}", statements: [statement] }
+}

@@ -1,0 +1,105 @@
+// All the rules that one node follows. It uses no clock or network: whoever drives it passes in
+// requests, messages and ticks, and calls `advance` after each to see what comes of it.
+import ./certifier { Verdict, WriteSet }
+import ./replica { Replica }
+import ./stream { Stream }
+import ./transaction { Transaction }
+
+const ticks_per_horizon = 10
+
+pub type Entry =
+  | write_set(WriteSet)
+  | horizon(Size)  // Nothing that its node submits from here on has an older snapshot.
+
+pub type Message = stream.Message<Entry>
+
+// What a node made of an entry in the stream. Every node should reach the same rulings.
+pub type Ruling =
+  | certified(name: Text, origin: Size, snapshot: Size, verdict: Verdict)
+  | pruned(floor: Size, dropped: Size, kept: Size)
+
+pub data Output { rulings: List<Ruling>, messages: List<Message> }
+
+pub type Node {
+  pub readonly replica: Replica,
+  stream: Stream<Entry>,
+  open: Map<Text, WriteSet> = Map(),  // Transactions that have run, and aren't submitted yet.
+  reported_horizon: Size = 0,
+  ticks: Size = 0,
+}
+
+pub fn Node.new(id: Size, nodes: Size) -> Node {
+  Node { replica: Replica.new(nodes), stream: Stream<Entry>(id, nodes) }
+}
+
+// Runs a transaction against this node's copy, or fails with a Refusal.
+pub fn Node.begin(edit self, request: Transaction) {
+  require not @open.has(request.name)
+
+  @open[request.name] = @replica.begin(request)
+}
+
+// Asks to commit an open transaction. Returns false if a crash has lost it.
+pub fn Node.submit(edit self, name: Str) -> Bool {
+  write_set = @open.swap_remove(name) else return false
+  @stream.submit(:write_set(write_set))
+  true
+}
+
+pub fn Node.receive(edit self, take message: Message) { @stream.receive(message) }
+
+pub fn Node.tick(edit self) {
+  @stream.tick()
+  @ticks += 1
+  if @ticks % ticks_per_horizon == 0 and @horizon() > @reported_horizon {
+    @reported_horizon = @horizon()
+    @stream.submit(:horizon(@reported_horizon))
+  }
+}
+
+// Submitted transactions don't count, because the stream keeps them ahead of a later horizon.
+fn Node.horizon(self) -> Size {
+  claim result <= @replica.certifier.commits
+  claim every _, write_set in @open { result <= write_set.snapshot }
+
+  var oldest = @replica.certifier.commits
+  for _, write_set in @open { oldest = min(oldest, write_set.snapshot) }
+  oldest
+}
+
+// Loses what's only in memory. The replica, and all that was submitted, count as saved.
+pub fn Node.crash(edit self) {
+  @open.clear()
+  @stream.restart()
+}
+
+pub fn Node.advance(edit self) -> Output uses nothing {
+  var rulings = List<Ruling>()
+  for submission in @stream.advance() {
+    if rule(edit @replica, submission.origin, submission.entry) is some(ruling) {
+      rulings.push(ruling)
+    }
+  }
+
+  Output { rulings, messages: @stream.take_messages() }
+}
+
+// This is given nothing that differs from node to node.
+fn rule(edit state: Replica, origin: Size, entry: Entry) -> Ruling? {
+  match entry {
+    :write_set(candidate) =>
+      :certified(candidate.name, origin, candidate.snapshot, state.certify(candidate))
+    :horizon(horizon) => {
+      (floor, size) = (state.certifier.floor, state.certifier.history.size)
+      state.note_horizon(origin, horizon)
+      if state.certifier.floor == floor { return none }
+      kept = state.certifier.history.size
+      :pruned(state.certifier.floor, size - kept, kept)
+    }
+  }
+}
+
+pub fn Node.decided_slots(self) -> Size { @stream.member.decided.size }
+
+// Whether this node has nothing to get into the stream.
+pub fn Node.is_idle(self) -> Bool { not @stream.is_waiting() and @horizon() == @reported_horizon }

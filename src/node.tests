@@ -1,0 +1,41 @@
+import ./samples { sign_up }
+
+// A lone node is its own majority.
+fn Node.rulings(edit self) -> List<Ruling> {
+  var rulings = List<Ruling>()
+  for _ in 0..2 * ticks_per_horizon {
+    @tick()
+    rulings.append(@advance().rulings)
+  }
+
+  rulings
+}
+
+test "an open transaction holds back pruning until it has its verdict" {
+  var node = Node.new(0, 1)
+  node.begin(sign_up(1, "a"))
+  node.begin(sign_up(2, "a"))
+  expect node.submit("t2")
+  expect node.rulings() == [:certified("t2", 0, 0, :commit)]
+  expect node.submit("t1")
+  expect node.rulings() is [:certified("t1", 0, 0, :conflict(_)), :pruned(1, 2, 0)]
+  expect node.is_idle()
+}
+
+test "a crash loses open transactions, and keeps submitted ones" {
+  var node = Node.new(0, 1)
+  node.begin(sign_up(1, "a"))
+  node.begin(sign_up(2, "b"))
+  expect node.submit("t2")
+  node.crash()
+  expect not node.submit("t1")
+  expect node.rulings() == [:certified("t2", 0, 0, :commit), :pruned(1, 2, 0)]
+}
+
+test "a node that hears from nobody commits nothing" {
+  var node = Node.new(0, 3)
+  node.begin(sign_up(1, "a"))
+  expect node.submit("t1")
+  expect node.rulings() == []
+  expect not node.is_idle()
+}
