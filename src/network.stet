@@ -1,0 +1,45 @@
+// A simulated network that delays, reorders, loses and repeats messages, and can be partitioned.
+import random
+
+pub data Settings { seed: Int = 1, max_delay: Delay = 10, loss: Loss = 0, repeats: Percent = 0 }
+
+// A time in milliseconds. With 32 bits, the simulation can add them up freely.
+pub type Millis = Int where 0 <= it <= 4_294_967_295
+pub type Delay = Int where 1 <= it <= 4_294_967_295
+pub type Percent = Int where 0 <= it <= 100
+pub type Loss = Int where 0 <= it <= 99  // A run would never end if everything were lost.
+
+pub type Network {
+  pub readonly settings: Settings,
+  rng: random.Rng,
+  islands: List<List<Size>> = [],  // Each is a group of nodes that's cut off from the rest.
+  pub readonly sent: Size = 0,
+  pub readonly lost: Size = 0,
+}
+
+pub fn Network.new(settings: Settings) -> Network {
+  Network { settings, rng: random.new(settings.seed) }
+}
+
+pub fn Network.isolate(edit self, island: [Size]) { @islands.push(island) }
+
+pub fn Network.rejoin(edit self, island: [Size]) {
+  at = @islands.find_where(other => other == island) else panic("only an isolated group rejoins")
+  _ = @islands.remove(at)
+}
+
+// How long each copy of a new message is in flight.
+pub fn Network.delays(edit self) -> List<Int> {
+  copies = if @happens(@settings.repeats) { 2 } else { 1 }
+  @sent += copies
+  List.filled_by(copies, _ => @rng.between(1, @settings.max_delay))
+}
+
+// Whether a copy that's due now gets through.
+pub fn Network.delivers(edit self, from: Size, to: Size) -> Bool {
+  is_lost = @islands.any(island => island.has(from) != island.has(to)) or @happens(@settings.loss)
+  if is_lost { @lost += 1 }
+  not is_lost
+}
+
+fn Network.happens(edit self, chance: Percent) -> Bool { @rng.below(100) < chance }
