@@ -1,0 +1,116 @@
+// A scenario's tables, and the statements that are written against them.
+import ./rows { Cell, RowId, UniqueValue }
+import ./transaction { Action, Assignment, Statement }
+
+pub data Mistake { message: Text }
+
+type Kind = text | number | unique | reference(parent_table: Text)
+data Column { name: Text, kind: Kind }
+
+pub type Schema { tables: Map<Text, List<Column>> }
+
+pub fn Schema.new() -> Schema { Schema { tables: Map() } }
+
+pub fn parse_name(word: Str) -> Text {
+  if word.is_empty() or not word.bytes.all(c => c.is_letter() or c.is_digit() or c == '_') {
+    fail Mistake { message: "'{word}' isn't a name of letters, digits and underscores" }
+  }
+
+  word
+}
+
+// Each column is NAME, NAME:number, NAME:unique or NAME->TABLE.
+pub fn Schema.declare(edit self, table: Str, words: [Str]) {
+  if @tables.has(table) { fail Mistake { message: "there's already a table {table}" } }
+  var columns = List<Column>()
+  for word in words {
+    column = parse_column(word)
+    if columns.any(other => other.name == column.name) {
+      fail Mistake { message: "{table} has two columns named {column.name}" }
+    }
+
+    if column.kind is :reference(parent) and parent != table and not @tables.has(parent) {
+      fail Mistake { message: "no table '{parent}' is declared above" }
+    }
+
+    columns.push(column)
+  }
+
+  @tables[parse_name(table)] = columns
+}
+
+fn parse_column(word: Str) -> Column {
+  if word.cut_text("->") is (child, some(parent)) {
+    return Column { name: parse_name(child), kind: :reference(parent) }
+  }
+
+  (name, suffix) = word.cut(':')
+  kind: Kind = match suffix else "text" {
+    "text" => :text
+    "number" => :number
+    "unique" => :unique
+    else => fail Mistake { message: "in '{word}', the kind must be text, number or unique" }
+  }
+
+  Column { name: parse_name(name), kind }
+}
+
+// Reads a statement such as "update users/1 name=Ann credit+=5".
+pub fn Schema.parse_statement(self, text: Str) -> Statement {
+  words = text.words().list()
+  [verb, target, ..] = words
+    else fail Mistake { message: "expected a statement, as in 'delete users/1'" }
+  (table, after) = target.cut('/')
+  key = after else ""
+  if key == "" or key == "null" {
+    fail Mistake { message: "'{target}' isn't a row, as in users/1" }
+  }
+
+  columns = @tables.get(table) else fail Mistake { message: "no table '{table}' is declared above" }
+
+  assignments = words[2..].map(word => parse_assignment(table, columns, word))
+  Statement { row: RowId { table, key }, action: parse_action(verb, columns, assignments) }
+}
+
+fn parse_action(verb: Str, columns: [Column], take assignments: List<Assignment>) -> Action {
+  match verb {
+    "insert" => {
+      var row =
+        columns.map(column => if column.kind is :number { Cell.number(0) } else { Cell.null })
+      for assignment in assignments {
+        :set(column, cell) = assignment else fail Mistake { message: "an insert can't use +=" }
+        row[column] = cell
+      }
+
+      :insert(row)
+    }
+    "update" => :update(assignments)
+    "delete" if assignments.is_empty() => :delete
+    "delete" => fail Mistake { message: "a delete takes no values" }
+    else => fail Mistake { message: "'{verb}' isn't insert, update or delete" }
+  }
+}
+
+fn parse_assignment(table: Str, columns: [Column], word: Str) -> Assignment {
+  (left, some(value)) = word.cut('=') else fail Mistake { message: "'{word}' isn't COLUMN=VALUE" }
+  name = left.trim_suffix("+")
+  at = columns.find_where(column => column.name == name)
+    else fail Mistake { message: "{table} has no column '{name}'" }
+  if name == left { return :set(at, parse_cell(table, columns[at], value)) }
+  if columns[at].kind is not :number { fail Mistake { message: "+= needs a number column" } }
+  :add(at, parse_number(value))
+}
+
+fn parse_cell(table: Str, column: Column, value: Str) -> Cell {
+  match column.kind {
+    :number => :number(parse_number(value))
+    _ if value == "null" => :null
+    :text => :text(value)
+    :unique => :unique(UniqueValue { table, column: column.name, value })
+    :reference(parent) => :reference(RowId { table: parent, key: value })
+  }
+}
+
+fn parse_number(word: Str) -> Int {
+  word.to_int() else fail Mistake { message: "'{word}' isn't a whole number that fits in 64 bits" }
+}

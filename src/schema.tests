@@ -1,0 +1,44 @@
+import ./samples { email, order, user }
+
+fn shop() -> Schema {
+  var schema = Schema.new()
+  schema.declare("users", ["email:unique", "name", "credit:number"])
+  schema.declare("orders", ["user->users"])
+  schema
+}
+
+fn mistake_in(statement: Str) -> Text {
+  _ = shop().parse_statement(statement) catch e { return e.message }
+  "none"
+}
+
+test "a column's kind decides what its cell holds" {
+  expect shop().parse_statement(" insert users/1  email=a=b ")
+    == Statement { row: user(1), action: :insert([:unique(email("a=b")), :null, :number(0)]) }
+  expect shop().parse_statement("update users/1 credit+=-5 name=Zoë email=null").action
+    == :update([:add(2, -5), :set(1, :text("Zoë")), :set(0, :null)])
+  expect shop().parse_statement("insert orders/2 user=1").action == :insert([:reference(user(1))])
+  expect shop().parse_statement("delete orders/2") == Statement { row: order(2), action: :delete }
+}
+
+test "a mistake in a statement is explained" {
+  expect mistake_in("") == "expected a statement, as in 'delete users/1'"
+  expect mistake_in("delete users") == "'users' isn't a row, as in users/1"
+  expect mistake_in("insert users/null") == "'users/null' isn't a row, as in users/1"
+  expect mistake_in("delete pets/1") == "no table 'pets' is declared above"
+  expect mistake_in("drop users/1") == "'drop' isn't insert, update or delete"
+  expect mistake_in("delete users/1 name=x") == "a delete takes no values"
+  expect mistake_in("insert users/1 credit+=1") == "an insert can't use +="
+  expect mistake_in("update users/1 name") == "'name' isn't COLUMN=VALUE"
+  expect mistake_in("update users/1 age=3") == "users has no column 'age'"
+  expect mistake_in("update users/1 name+=3") == "+= needs a number column"
+  expect mistake_in("update users/1 credit=null")
+    == "'null' isn't a whole number that fits in 64 bits"
+}
+
+test "a table may refer to itself, and a bad one is refused" {
+  var schema = shop()
+  schema.declare("staff", ["boss->staff"])
+  expect schema.declare(each("users", "a/b"), []) fails Mistake { .. }
+  expect schema.declare("t", ["a", each("a", "b:date", "b->pets", ":unique")]) fails Mistake { .. }
+}
