@@ -1,0 +1,111 @@
+// A workload: the cluster, its tables, and what happens when. README.md describes the text form.
+import ./network { Millis }
+import ./schema { Mistake, Schema }
+import ./transaction { Transaction }
+
+const default_nodes = 3
+
+pub data Scenario { nodes: Size, schema: Schema, steps: List<Step> }
+pub data Step { start: Millis, duration: Millis, activity: Activity }
+
+pub type Activity =
+  | run(node: Size, request: Transaction)  // It runs at the start, and is submitted at the end.
+  | crash(nodes: List<Size>)
+  | isolate(nodes: List<Size>)
+
+pub data InvalidLine { number: Int, message: Text }
+
+pub fn node_name(id: Size) -> Text { "n{id + 1}" }
+
+pub fn parse(text: Str) -> Scenario {
+  var parser = Parser {}
+  for index, line in text.lines() {
+    parser.read_line(line.trim()) catch e {
+      fail InvalidLine { number: index + 1, message: e.message }
+    }
+  }
+
+  Scenario { nodes: parser.node_count(), schema: take parser.schema, steps: take parser.steps }
+}
+
+type Parser {
+  nodes: Size? = none,
+  schema: Schema = Schema.new(),
+  steps: List<Step> = [],
+  names: Set<Text> = Set(),
+}
+
+fn Parser.node_count(self) -> Size { @nodes else default_nodes }
+
+fn Parser.read_line(edit self, line: Str) {
+  if line.is_empty() or line.starts_with("#") { return }
+
+  // Keys and values are printed as they are, so they mustn't be able to drive a terminal.
+  if line.char_list().any(c => c != '\t' and c.is_unsafe_to_print()) {
+    fail Mistake { message: "the line has a control character" }
+  }
+
+  words = line.words().list()
+  match words {
+    ["nodes", count] => @read_nodes(count)
+    ["table", name, ..] => @schema.declare(name, words[2..])
+    ["at", ..] => @read_step(line)
+    else => fail Mistake { message: "expected 'nodes COUNT', 'table NAME ...' or 'at MS ...'" }
+  }
+}
+
+fn Parser.read_nodes(edit self, word: Str) {
+  if @nodes is not none or not @steps.is_empty() {
+    fail Mistake { message: "'nodes' can only come once, before every 'at'" }
+  }
+
+  if word.to_int() is some(count) and count >= 1 { @nodes = Size.of(count) }
+  if @nodes is none { fail Mistake { message: "'{word}' isn't a number of nodes" } }
+}
+
+fn Parser.read_step(edit self, line: Str) {
+  (head, body) = line.cut(':')
+  var words = head.words().list(), duration: Millis = 0
+  if words.last_items(2) is ["for", length] {
+    duration = parse_millis(length)
+    words.truncate(words.size - 2)
+  }
+
+  activity: Activity = match words {
+    [_, _, "run", name, "on", node] if body is some(statements) =>
+      :run(@parse_node(node), @read_transaction(name, statements))
+    [_, _, "crash", _, ..] if body is none => :crash(@parse_nodes(words[3..]))
+    [_, _, "isolate", _, ..] if body is none => :isolate(@parse_nodes(words[3..]))
+    else => fail Mistake {
+      message: "expected 'run NAME on NODE: STATEMENTS', 'crash NODES' or 'isolate NODES'",
+    }
+  }
+
+  @steps.push(Step { start: parse_millis(words[1]), duration, activity })
+}
+
+fn Parser.read_transaction(edit self, word: Str, body: Str) -> Transaction {
+  name = schema.parse_name(word)
+  if not @names.add(name) {
+    fail Mistake { message: "there's already a transaction {name}" }
+  }
+
+  Transaction { name, statements: body.split(';').map(text => @schema.parse_statement(text)) }
+}
+
+fn Parser.parse_nodes(self, words: [Str]) -> List<Size> {
+  Set.of(words.map(word => @parse_node(word))).keys()
+}
+
+fn Parser.parse_node(self, word: Str) -> Size {
+  if word.strip_prefix("n")?.to_int() is some(number) and 1 <= number <= @node_count() {
+    return number - 1
+  }
+
+  fail Mistake { message: "'{word}' isn't a node from n1 to n{@node_count()}" }
+}
+
+fn parse_millis(word: Str) -> Millis {
+  if word.to_int() is some(number) and Millis.of(number) is some(millis) { return millis }
+  fail Mistake { message: "'{word}' isn't a number of milliseconds from 0 to 4294967295" }
+}
