@@ -23,7 +23,7 @@ pub data Output { rulings: List<Ruling>, messages: List<Message> }
 pub type Node {
   pub readonly replica: Replica,
   stream: Stream<Entry>,
-  open: Map<Text, WriteSet> = Map(),  // Transactions that have run, and aren't submitted yet.
+  pub readonly open: Map<Text, WriteSet> = Map(),  // These have run, and aren't submitted yet.
   reported_horizon: Size = 0,
   ticks: Size = 0,
 }
@@ -39,7 +39,7 @@ pub fn Node.begin(edit self, request: Transaction) {
   @open[request.name] = @replica.begin(request)
 }
 
-// Asks to commit an open transaction. Returns false if a crash has lost it.
+// Asks to commit an open transaction. Returns false if it was refused, or lost in a crash.
 pub fn Node.submit(edit self, name: Str) -> Bool {
   write_set = @open.swap_remove(name) else return false
   @stream.submit(:write_set(write_set))

@@ -1,0 +1,148 @@
+// Plays a scenario on simulated nodes, in simulated time, until nothing is left to happen.
+import ./network { Network, Settings }
+import ./node { Message, Node, Ruling }
+import ./scenario { Activity, Scenario }
+import ./transaction { Refusal, Transaction }
+
+pub data Outcome { records: List<Record>, nodes: List<Node>, network: Network }
+pub data Record { time: Int, event: Event }
+
+pub type Event =
+  | ruled(node: Size, ruling: Ruling)
+  | refused(node: Size, name: Text, snapshot: Size, refusal: Refusal)
+  | lost(node: Size, name: Text)  // Its node was down at some point before it was submitted.
+  | crashed(node: Size)
+  | restarted(node: Size)
+  | isolated(nodes: List<Size>)
+  | rejoined(nodes: List<Size>)
+
+type Task = start(step: Size) | finish(step: Size) | arrive(Message) | tick
+
+// Tasks that are due together run in the order that they were scheduled.
+data Scheduled { time: Int, order: Size, task: Task }
+
+fn is_sooner(a: Scheduled, b: Scheduled) -> Bool { (a.time, a.order) < (b.time, b.order) }
+
+type Cluster {
+  nodes: List<Node>,
+  outages: List<Size>,  // How many crashes each node is in, since they may overlap.
+  network: Network,
+  now: Int = 0,
+  agenda: Heap<Scheduled> = Heap(),
+  scheduled: Size = 0,
+  is_tick_due: Bool = false,
+  records: List<Record> = [],
+}
+
+pub fn run(plan: Scenario, settings: Settings) -> Outcome uses nothing {
+  var cluster = Cluster {
+    nodes: List.filled_by(plan.nodes, id => Node.new(id, plan.nodes)),
+    outages: List.filled(plan.nodes, 0),
+    network: Network.new(settings),
+  }
+
+  for index, step in plan.steps {
+    cluster.schedule(step.start, :start(index))
+    cluster.schedule(step.start + step.duration, :finish(index))
+  }
+
+  while cluster.agenda.pop(is_sooner) is some(next) {
+    cluster.now = next.time
+    match take next.task {
+      :start(step) => cluster.start(plan.steps[step].activity)
+      :finish(step) => cluster.finish(plan.steps[step].activity)
+      :arrive(message) => cluster.arrive(message)
+      :tick => cluster.tick()
+    }
+  }
+
+  Outcome {
+    records: take cluster.records,
+    nodes: take cluster.nodes,
+    network: take cluster.network,
+  }
+}
+
+fn Cluster.schedule(edit self, time: Int, take task: Task) {
+  @agenda.push(Scheduled { time, order: @scheduled, task }, is_sooner)
+  @scheduled += 1
+}
+
+fn Cluster.record(edit self, take event: Event) { @records.push(Record { time: @now, event }) }
+
+fn Cluster.is_up(self, id: Size) -> Bool { @outages[id] == 0 }
+
+fn Cluster.start(edit self, activity: Activity) {
+  match activity {
+    :run(id, request) => @begin(id, request)
+    :crash(ids) => for id in ids {
+      if @is_up(id) { @crash(id) }
+      @outages[id] += 1
+    }
+    :isolate(ids) => {
+      @network.isolate(ids)
+      @record(:isolated(ids))
+    }
+  }
+}
+
+fn Cluster.finish(edit self, activity: Activity) {
+  match activity {
+    :run(id, request) => if @nodes[id].submit(request.name) { @advance(id) }
+    :crash(ids) => for id in ids {
+      @outages[id] -= 1
+      if not @is_up(id) { continue }
+      @record(:restarted(id))
+      @advance(id)
+    }
+    :isolate(ids) => {
+      @network.rejoin(ids)
+      @record(:rejoined(ids))
+    }
+  }
+}
+
+fn Cluster.begin(edit self, id: Size, request: Transaction) {
+  if not @is_up(id) { return @record(:lost(id, request.name)) }
+  @nodes[id].begin(request) catch refusal {
+    @record(:refused(id, request.name, @nodes[id].replica.certifier.commits, refusal))
+  }
+}
+
+fn Cluster.crash(edit self, id: Size) {
+  @record(:crashed(id))
+  for name in @nodes[id].open.keys() { @record(:lost(id, name)) }
+  @nodes[id].crash()
+}
+
+fn Cluster.arrive(edit self, take message: Message) {
+  to = message.to
+  if not (@network.delivers(message.from, to) and @is_up(to)) { return }
+  @nodes[to].receive(message)
+  @advance(to)
+}
+
+// The clock stops ticking while the running nodes are idle and level, so a lull costs nothing.
+fn Cluster.tick(edit self) {
+  @is_tick_due = false
+  running = List.filled_by(@nodes.size, id => id).filter(id => @is_up(id))
+  is_quiet = running.all(id => {
+    @nodes[id].is_idle() and @nodes[id].decided_slots() == @nodes[running[0]].decided_slots()
+  })
+
+  if is_quiet { return }
+  for id in running {
+    @nodes[id].tick()
+    @advance(id)
+  }
+}
+
+fn Cluster.advance(edit self, id: Size) {
+  output = @nodes[id].advance()
+  for ruling in output.rulings { @record(:ruled(id, ruling)) }
+  for message in output.messages {
+    for delay in @network.delays() { @schedule(@now + delay, :arrive(message)) }
+  }
+
+  if not replace(edit @is_tick_due, true) { @schedule(@now + @network.settings.max_delay, :tick) }
+}

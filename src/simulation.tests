@@ -1,0 +1,54 @@
+fn play(script: Str, settings: Settings = Settings {}) -> Outcome {
+  run(scenario.parse("table users email:unique\n{script}"), settings)
+}
+
+// The time, the name and whether it committed, for each of a node's verdicts.
+fn Outcome.verdicts(self, id: Size) -> List<(Int, Text, Bool)> {
+  @records.filter_map(record => match record.event {
+    :ruled(by, :certified(name, _, _, verdict)) if by == id =>
+      some((record.time, name, verdict is :commit))
+    else => none
+  })
+}
+
+test "the agreed order picks the winner, and not the clock" {
+  outcome = play("""
+    at 0 isolate n1 for 1000
+    at 10 run early on n1: insert users/1 email=a
+    at 20 run late on n2: insert users/2 email=a
+    """)
+  expect outcome.verdicts(0) is [(heard, "late", true), (_, "early", false)] and heard >= 1000
+  expect outcome.verdicts(each(1, 2)) is [(won, "late", true), (lost, "early", false)]
+    and won < 1000 <= lost
+}
+
+test "an even split commits nothing until it heals" {
+  outcome = play("""
+    nodes 4
+    at 0 isolate n1 n2 for 5000
+    at 10 run left on n1: insert users/1
+    at 10 run right on n4: insert users/1
+    """)
+  expect outcome.verdicts(each(0..4)) is [(time, _, true), (_, _, false)] and 5000 <= time < 5200
+}
+
+test "a submitted transaction outlives a crash of every node, and an open one doesn't" {
+  outcome = play("""
+    at 0 run submitted on n2: insert users/1
+    at 0 run open on n2 for 500: insert users/2
+    at 1 crash n1 n2 n3 for 100
+    at 50 crash n2 for 100
+    at 120 run unheard on n2: insert users/3
+    """)
+  expect outcome.verdicts(each(0..3)) is [(time, "submitted", true)] and time > 150
+  lost = outcome.records.map(record => record.event).filter(event => event is :lost(_, _))
+  expect lost == [:lost(1, "open"), :lost(1, "unheard")]
+}
+
+test "a run ends even on the worst network, and at the latest times" {
+  script =
+    "at 0 run a on n2: insert users/1\nat 4294967295 run b on n3 for 4294967295: insert users/2"
+  outcome =
+    play(script, Settings { loss: 99, repeats: each(0, 100), max_delay: each(1, 4_294_967_295) })
+  for id in 0..3 { expect outcome.verdicts(id).size == 2 }
+}
