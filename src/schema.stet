@@ -114,3 +114,20 @@ fn parse_cell(table: Str, column: Column, value: Str) -> Cell {
 fn parse_number(word: Str) -> Int {
   word.to_int() else fail Mistake { message: "'{word}' isn't a whole number that fits in 64 bits" }
 }
+
+// Writes a row as an insert would give it.
+pub fn Schema.row_text(self, id: RowId, row: [Cell]) -> Text {
+  var text = "{id}"
+  for at, column in @tables[id.table] { text.add(" {column.name}={cell_text(row[at])}") }
+  text
+}
+
+fn cell_text(cell: Cell) -> Text {
+  match cell {
+    :null => "null"
+    :text(text) => text
+    :number(number) => "{number}"
+    :unique(unique) => unique.value
+    :reference(parent) => parent.key
+  }
+}

@@ -1,0 +1,104 @@
+// Puts a run into words.
+import ./audit { Breach }
+import ./certifier { Conflict, Verdict }
+import ./node { Ruling }
+import ./scenario { Scenario, node_name }
+import ./simulation { Event, Outcome }
+import ./transaction { Refusal }
+
+// A line for each event. Unless `each_node` is set, a ruling is shown once, when the first node
+// reaches it.
+pub fn timeline(outcome: Outcome, each_node: Bool) -> List<Text> {
+  var lines = List<Text>(), reached = List.filled(outcome.nodes.size, 0), shown = 0
+  for record in outcome.records {
+    var speaker = ""
+    if record.event is :ruled(id, _) {
+      reached[id] += 1
+      if each_node { speaker = "[{node_name(id)}] " } else if reached[id] <= shown { continue }
+      shown = max(shown, reached[id])
+    }
+
+    lines.push("{record.time} ms".pad_start(9) + "  {speaker}{event_text(record.event)}")
+  }
+
+  lines
+}
+
+fn event_text(event: Event) -> Text {
+  match event {
+    :ruled(_, ruling) => ruling_text(ruling)
+    :refused(id, name, _, refusal) => "refuse  {name} on {node_name(id)}: {refusal_text(refusal)}"
+    :lost(id, name) => "lose    {name} on {node_name(id)}: the node is down"
+    :crashed(id) => "crash   {node_name(id)}"
+    :restarted(id) => "restart {node_name(id)}"
+    :isolated(ids) => "isolate {ids.map(node_name).join(" ")}"
+    :rejoined(ids) => "rejoin  {ids.map(node_name).join(" ")}"
+  }
+}
+
+fn ruling_text(ruling: Ruling) -> Text {
+  match ruling {
+    :certified(name, origin, _, verdict) => verdict_text("{name} on {node_name(origin)}", verdict)
+    :pruned(floor, dropped, kept) =>
+      "prune   history through commit {floor}: {dropped} dropped, {kept} kept"
+  }
+}
+
+fn verdict_text(who: Str, verdict: Verdict) -> Text {
+  match verdict {
+    :commit => "commit  {who}"
+    :conflict(conflict) => "abort   {who}: {conflict_text(conflict)}"
+    :too_old => "abort   {who}: it began before the oldest history"
+  }
+}
+
+fn conflict_text(conflict: Conflict) -> Text {
+  Conflict { row, touch, winner } = conflict
+  match touch {
+    :writes(_) => "{row} was written first by {winner.name}"
+    :takes(value) => "{row} needs {value}, which {winner.name} stored in {winner.row}"
+    :refers_to(parent) => "{row} refers to {parent}, which {winner.name} deleted"
+    :deletes(_) => "{row} is the parent of {winner.row}, which {winner.name} wrote"
+  }
+}
+
+fn refusal_text(refusal: Refusal) -> Text {
+  match refusal {
+    :row_exists(row) => "{row} already exists"
+    :no_such_row(row) => "{row} doesn't exist"
+    :overflow(row) => "a number in {row} would overflow"
+    :breaks(:duplicate(value, row, holder)) => "{row} needs {value}, which is in {holder}"
+    :breaks(:missing_parent(child, parent)) => "{child} refers to {parent}, which doesn't exist"
+    :breaks(:has_child(parent, child)) => "{parent} is the parent of {child}"
+  }
+}
+
+// The rest describe the first node, so they're for a run that has passed its audit.
+pub fn final_rows(plan: Scenario, outcome: Outcome) -> List<Text> {
+  var rows = outcome.nodes[0].replica.database.store.rows.entry_list()
+
+  // Shorter keys come first, which puts numbers in order.
+  rows.sort_by(entry => (entry.key.table[..], entry.key.key.size, entry.key.key[..]))
+  rows.map(entry => plan.schema.row_text(entry.key, entry.value))
+}
+
+pub fn summary(outcome: Outcome) -> List<Text> {
+  committed = outcome.nodes[0].replica.certifier.commits
+  certified = outcome.records.count(record => record.event is :ruled(0, :certified(_, _, _, _)))
+  refused = outcome.records.count(record => record.event is :refused(_, _, _, _))
+  lost = outcome.records.count(record => record.event is :lost(_, _))
+  [
+    "{committed} committed, {certified - committed} aborted, {refused} refused, {lost} lost.",
+    "The network dropped {outcome.network.lost} of {outcome.network.sent} messages.",
+    "Every node reached the same verdicts, and has the same rows.",
+  ]
+}
+
+pub fn breach_text(breach: Breach) -> Text {
+  match breach {
+    :different_rulings(id) => "n1 and {node_name(id)} differ in their verdicts or their pruning"
+    :different_rows(id) => "n1 and {node_name(id)} have different rows"
+    :wrong_ending_count(name, count) => "{name} ended {count} times"
+    :pruned_too_soon(name) => "history that {name} needed was pruned"
+  }
+}
