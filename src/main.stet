@@ -7,10 +7,12 @@ import ./network { Settings }
 import ./report
 import ./scenario { InvalidLine }
 import ./simulation
+import ./workload { Shape }
 
 // Simulates database nodes that all accept writes, and prints each transaction's verdict.
 type Command =
   | run(file: cli.File?, Run)  // play the scenario in a file, or on standard input
+  | generate(Shape)            // print a random scenario
 
 data Run {
   seed: Int = 1,                 // the seed for the network's choices
@@ -71,6 +73,7 @@ fn complain(exit_code: u8, message: Str) -> u8 {
 fn main() -> u8 {
   command = cli.read<Command>("certify") catch e { return cli.report(e) }
   match command {
+    :generate(shape) => workload.generate(shape, line => Console.print(line))
     :run(file, options) => play(read_script(file), options) catch e {
       return match e {
         audit.Breach(breach) => complain(1, "a rule was broken: {report.breach_text(breach)}")

@@ -83,3 +83,20 @@ test "a damaged scenario is refused, or else passes its audit" (position: u16, b
   plan = scenario.parse(bytes.utf8_lossy()) catch _ { return }
   expect audit.find_breach(plan, simulation.run(plan, Settings {})) is none
 }
+
+test "a generated workload runs, and its seeds decide everything" with scenarios {
+  with_tool(() => {
+    script = run_command("generate --nodes 5 --transactions 400 --faults 3").stdout
+    expect run_command("generate --nodes 5 --transactions 400 --faults 3").stdout == script
+    expect run_command("generate --seed 2").stdout != run_command("generate").stdout
+
+    played = run_command("run --loss 10", input: script)
+    expect played.exit_code == 0
+    for reason in ["was written first", " stored in ", " deleted\n", " wrote\n"] {
+      expect played.stdout.contains(reason)
+    }
+
+    expect run_command("run --loss 10", input: script) == played
+    expect run_command("run --loss 10 --seed 2", input: script) != played
+  })
+}
