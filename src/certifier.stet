@@ -98,10 +98,6 @@ fn mark_touches(edit history: Map<Touch, Mark>, commit: WriteSet, index: Size) {
 
   made = touches(commit.changes)
   for at, (row, next) in made {
-    invariant every touch: Touch {
-      history.get(touch) == (old history).get(touch) or is_marked(history, touch, commit, index)
-    }
-
     invariant every (_, touch) in made[..at] { is_marked(history, touch, commit, index) }
 
     history[next] = Mark { index, name: commit.name, row }

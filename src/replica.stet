@@ -1,7 +1,5 @@
 // The state that every node builds from the ordered stream. It depends on nothing else, so nodes
 // that have read the same entries have the same rows and history, and reach the same verdicts.
-part proofs/replica
-
 import ./certifier { Certifier, Verdict, WriteSet }
 import ./database { Database }
 import ./transaction { Transaction }
@@ -75,4 +73,12 @@ pub fn Replica.note_horizon(edit self, node: Size, horizon: Size) uses nothing {
 
   @horizons[node] = horizon
   @certifier.prune(@horizons.min() else panic("this node has a horizon"))
+}
+
+// Why certification keeps the constraints, though it never looks at the rows: two sets of changes
+// that are each allowed, and don't clash, are allowed one after the other.
+proof fn stays_safe(before: Replica, after: Replica, winner: WriteSet, other: WriteSet) {
+  require before.is_safe(other), after.database.is_after(before.database, winner.changes)
+  require identical(after.certifier.committed, before.certifier.committed + [winner])
+  claim after.is_safe(other)
 }

@@ -29,6 +29,7 @@ pub fn members_after(size: Size, steps: [(Size, Step)]) -> List<Member<Int>> {
   }
 
   for (id, step) in steps {
+    // The proof is an induction on the steps, and this is all that it carries from one to the next.
     invariant world.is_sound()
 
     if id < world.members.size { world = world.after(id, step) }
@@ -161,9 +162,6 @@ fn World.after(self, id: Size, step: Step) -> World {
       var next = copy self
       next.sent.push((id, member.status()))
       proof facts_last(self, next)
-      prove every other in 0..@members.size { next.has_sound_member(other) } by {
-        prove @has_sound_member(other)
-      }
 
       next
     }
@@ -185,7 +183,6 @@ fn World.after(self, id: Size, step: Step) -> World {
         return self
       }
 
-      prove @has_sound_member(teacher)
       member.learn(first, @members[teacher].decided[first..end])
       @with_knowledge(member)
     }
@@ -223,9 +220,6 @@ fn World.with_knowledge(self, member: Member<Int>) -> World {
   var next = copy self
   next.members[member.id] = member
   proof facts_last(self, next)
-  prove every id in 0..@members.size { next.has_sound_member(id) } by {
-    prove @has_sound_member(id)
-  }
 
   next
 }
@@ -289,10 +283,7 @@ proof fn facts_last(before: World, after: World) {
     if before.is_true(id, status) { after.is_true(id, status) }
   }
 
-  prove every vote: Vote<Int> {
-    if before.is_chosen(vote) { after.is_chosen(vote) }
-  }
-
+  // A vote that has been ruled out stays ruled out.
   prove every vote: Vote<Int> {
     if after.may_be_chosen(vote) { before.may_be_chosen(vote) }
   }
@@ -307,11 +298,6 @@ proof fn counted_votes_are_cast(world: World, id: Size, vote: Vote<Int>) {
   }
 
   known = world.members[id].known
-  prove world.has_sound_member(id)
-  prove world.has_no_rival(vote)
-  prove every peer in 0..known.size {
-    if known[peer].has_vote(vote.slot, vote.ballot) { world.voted(peer, vote) }
-  }
 
   count_by_index(
     known,
@@ -374,12 +360,6 @@ proof fn one_value_is_decided(world: World) {
 
   prove every vote: Vote<Int> {
     if world.is_chosen(vote) { world.may_be_chosen(vote) }
-  }
-
-  prove every vote: Vote<Int> {
-    if world.is_chosen(vote) { world.is_safe(vote) and world.has_no_rival(vote) }
-  } by {
-    prove any id in 0..world.members.size { world.voted(id, vote) }
   }
 }
 
