@@ -20,3 +20,25 @@
    verdict names that transaction and the row.
 6. Pruning the conflict history never changes a verdict.
 7. Every submitted transaction gets exactly one verdict, and none without a majority.
+
+## Other rules
+- A transaction runs all its statements at the moment that it begins. Constraints are checked after
+  the last one.
+- A row counts as written even if the transaction leaves it as it was.
+- Referring to a parent conflicts only with deleting it, and not with updating it or with another
+  child. Deleting a row and inserting it again in one transaction counts as an update.
+- An aborted transaction isn't retried, and can't make another one abort.
+- A node that's cut off from the majority still accepts writes. They wait for their verdicts.
+- A crash keeps a node's votes, log, rows, history and submitted transactions.
+- Every crash and partition ends, and a run goes on until every node has every verdict. So `--loss`
+  stops at 99.
+- A line without `for` lasts 0 ms. Lines with the same time happen in the order that they're written.
+  Times and delays go up to 4,294,967,295 ms.
+- A verdict is printed at the time that the first node reaches it, unless `--each-node` is given.
+- A prune line counts history entries: one for each row written, row deleted, unique value stored and
+  parent referred to.
+- A column that an insert leaves out is `null`, or 0 if it's a number. Nulls are never duplicates and
+  need no parent. A number can't be null, and `null` can't be a key.
+- Keys and values have no spaces or semicolons, and are compared exactly, so `Ann` isn't `ann`.
+- A table can refer to itself, or to one that's declared above it. A `#` only starts a comment at the
+  start of a line.
