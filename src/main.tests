@@ -14,6 +14,13 @@ test "the example shows each kind of conflict" with scenarios {
   })
 }
 
+test "an empty scenario runs, and --rows says that there are none" with scenarios {
+  with_tool(() => {
+    expect run_command("run --rows", input: "").stdout
+      .starts_with("\nThere are no rows.\n\n0 committed")
+  })
+}
+
 test "--each-node prints a verdict for every node" with scenarios {
   with_tool(() => {
     output = run_command("run --each-node", input: shop).stdout

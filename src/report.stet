@@ -77,6 +77,8 @@ fn refusal_text(refusal: Refusal) -> Text {
 pub fn final_rows(plan: Scenario, outcome: Outcome) -> List<Text> {
   var rows = outcome.nodes[0].replica.database.store.rows.entry_list()
 
+  if rows.is_empty() { return ["There are no rows."] }
+
   // Shorter keys come first, which puts numbers in order.
   rows.sort_by(entry => (entry.key.table[..], entry.key.key.size, entry.key.key[..]))
   rows.map(entry => plan.schema.row_text(entry.key, entry.value))
