@@ -55,6 +55,7 @@ A transaction ends in one of four ways:
 
 - **One order.** No two nodes decide different batches for the same place in the log, for any number
   of nodes, however messages are lost, repeated or reordered, and whoever restarts or tries to lead.
+  This takes it that a crash keeps a node's promise, vote and log, and that no message is corrupted.
 - **The earlier one wins.** As long as the history since a transaction began hasn't been pruned, it
   commits exactly when nothing that committed since then conflicts with it. So pruning older history
   changes no verdict. If that history has been pruned, it never commits.
