@@ -19,7 +19,18 @@ pub type Member<T> {
   pub readonly id: Size,
   known: List<Status<T>>,  // The latest status heard from each member, and this one's own.
   pub readonly decided: List<T> = [],
+  // Every vote that it has cast, and every value that it has been asked to propose.
+  pub readonly votes: ProofOnly<List<Vote<T>>> = proof_only([]),
+  pub readonly proposals: ProofOnly<List<T>> = proof_only([]),
 } where id < known.size
+  claim every status in @known { status.promised <= @known[@id].promised }
+  claim if @known[@id].vote is some(last) {
+    is_among(last, @votes) and last.ballot <= @known[@id].promised and last.slot <= @decided.size
+  }
+  claim every vote in @votes { @known[@id].covers(vote) }
+  claim every method { @is_later_than(old self) }
+  claim every method except [propose] { identical(@proposals, old @proposals) }
+  claim every method except [follow, propose, cast] { identical(@votes, old @votes) }
 
 pub fn Member.new<T: Copy + Owned>(id: Size, size: Size) -> Member<T> {
   require id < size
@@ -44,6 +55,13 @@ pub fn Status.progress(self) -> (Int, Int, Int) {
 
 pub fn Member.hear<T: Copy + Owned>(edit self, from: Size, status: Status<T>) {
   from status
+  claim every world: World<T> {
+    if world.admits(old self) and world.with_member(old self).is_true(from, status) {
+      world.admits(self)
+    }
+  } by {
+    knowing_is_sound(world, old self, self)
+  }
 
   if from == @id or status.progress() < @known[from].progress() { return }
   @known[from] = status
@@ -52,15 +70,36 @@ pub fn Member.hear<T: Copy + Owned>(edit self, from: Size, status: Status<T>) {
 
 // Moves to the next ballot that this member leads.
 pub fn Member.campaign(edit self) {
+  claim every world: World<T> {
+    if world.admits(old self) { world.admits(self) }
+  } by {
+    knowing_is_sound(world, old self, self)
+  }
+
   round = @status().promised / @known.size + 1
   @known[@id].promised = round * @known.size + @id
 }
 
 // Votes as any other member has in the open slot and the promised ballot.
 pub fn Member.follow<T: Copy + Owned>(edit self) {
+  claim every world: World<T> {
+    if world.admits(old self) { world.admits(self) }
+  } by {
+    following_is_sound(world, old self, self)
+  }
+
   voter =
     @known.find_where(status => status.has_vote(@decided.size, @status().promised)) else return
-  @known[@id].vote = @known[voter].vote
+  @cast(@known[voter].vote else panic("the voter has a vote"))
+}
+
+fn Member.cast<T: Copy + Owned>(edit self, take vote: Vote<T>) {
+  from vote
+  proved require vote.slot == @decided.size and vote.ballot == @status().promised
+  claim @has_just_cast(old self, vote)
+
+  @votes = proof_only(@votes + [vote])
+  @known[@id].vote = vote
 }
 
 // A member that has voted in a later slot no longer says how it voted in this one, so its promise
@@ -100,14 +139,33 @@ fn Member.latest_vote<T: Copy + Owned>(self) -> Vote<T>? {
 // An earlier leader's value may have been decided already, so it goes in place of `fresh`.
 pub fn Member.propose<T: Copy + Owned>(edit self, fresh: T) {
   from fresh
+  claim identical(@proposals, old @proposals + [fresh])
+  claim every world: World<T> {
+    if world.admits(old self) { world.admits(self) }
+  } by {
+    if (old self).can_propose() and @known[@id].vote is some(vote) {
+      proposing_is_sound(world, old self, self, vote)
+    } else {
+      knowing_is_sound(world, old self, self)
+    }
+  }
 
+  @proposals = proof_only(@proposals + [fresh])
   if not @can_propose() { return }
   value = if @latest_vote() is some(earlier) { earlier.value } else { fresh }
-  @known[@id].vote = Vote { slot: @decided.size, ballot: @status().promised, value }
+  @cast(Vote { slot: @decided.size, ballot: @status().promised, value })
 }
 
 // Decides the open slot, if a majority is known to have voted in one ballot.
 pub fn Member.decide<T: Copy + Owned>(edit self) {
+  claim every world: World<T> {
+    if world.admits(old self) { world.admits(self) }
+  } by {
+    if @decided.size > old @decided.size and (old self).latest_vote() is some(vote) {
+      deciding_is_sound(world, old self, self, vote)
+    }
+  }
+
   vote = @latest_vote() else return
   if @is_majority(@known.count(status => status.has_vote(vote.slot, vote.ballot))) {
     @decided.push(vote.value)
@@ -117,6 +175,13 @@ pub fn Member.decide<T: Copy + Owned>(edit self) {
 // Catches up from another member, which has decided these values for the slots from `first` on.
 pub fn Member.learn<T: Copy + Owned>(edit self, first: Size, values: [T]) {
   from values
+  claim every world: World<T> {
+    if world.admits(old self) and world.with_member(old self).has_decided(first, values) {
+      world.admits(self)
+    }
+  } by {
+    knowing_is_sound(world, old self, self)
+  }
 
   already = @decided.size - first
   if 0 <= already < values.size { @decided.extend(values[already..]) }
@@ -124,6 +189,12 @@ pub fn Member.learn<T: Copy + Owned>(edit self, first: Size, values: [T]) {
 
 // A member's own status and its log are durable, and what it has heard is not.
 pub fn Member.restart(edit self) {
+  claim every world: World<T> {
+    if world.admits(old self) { world.admits(self) }
+  } by {
+    knowing_is_sound(world, old self, self)
+  }
+
   for peer in 0..@known.size {
     if peer != @id { @known[peer] = Status {} }
   }

@@ -67,3 +67,20 @@ test "the proof's adversary can reach a decision" {
   ])
   expect members.map(member => member.decided.first()) == [none, 7, 7]
 }
+
+test "the proof's adversary can reach a change of leader, with a vote outstanding" {
+  members = members_after(3, [
+    (0, :propose(7)),
+    (2, :campaign),
+    (2, :send),
+    (0, :hear(0)),
+    (0, :send),
+    (2, :hear(1)),
+    (2, :propose(8)),
+    (2, :send),
+    (0, :hear(2)),
+    (0, :follow),
+    (0, :decide),
+  ])
+  expect members.map(member => member.decided.first()) == [7, none, none]
+}

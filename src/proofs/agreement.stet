@@ -1,8 +1,8 @@
-// The proof that members never decide different values for a slot.
+// The proof that members never decide different values for a slot, or any without a majority.
 //
-// It runs the real Member under an adversary, who picks every step, and may deliver any status that
-// a member ever had to anyone, at any time and any number of times. The values are numbers here,
-// which loses nothing, since a Member can't look inside its T.
+// Each of Member's methods claims to keep a World sound, so the proof holds for whatever drives
+// them. Here that's an adversary, who picks every step, and may deliver any status that a member
+// ever had to anyone, at any time and any number of times.
 part of paxos
 
 pub type Step =
@@ -16,254 +16,337 @@ pub type Step =
   | restart
 
 pub fn members_after(size: Size, steps: [(Size, Step)]) -> List<Member<Int>> {
+  claim result.size == size
   claim every a in result {
     every b in result {
       every slot in 0..min(a.decided.size, b.decided.size) { a.decided[slot] == b.decided[slot] }
     }
   }
 
-  var world = World {
-    members: List.filled_by(size, id => Member<Int>(id, size)),
-    sent: [],
-    votes: [],
+  // What's decided was proposed, and a majority voted for it in that slot, in one ballot.
+  claim every member in result {
+    every slot, value in member.decided {
+      proposes(steps, value) and World { members: result }.is_decided(slot, value)
+    }
   }
 
+  // Nothing is decided while half of the members or more take no part.
+  claim every member in result {
+    member.decided.is_empty() or range_list(0, size).count(id => takes_part(steps, id)) * 2 > size
+  }
+
+  var members = List.filled_by(size, id => Member<Int>(id, size))
+  var sent = List<(Size, Status<Int>)>()
+  proof starts_sound(World { members })
   for (id, step) in steps {
-    // The proof is an induction on the steps, and this is all that it carries from one to the next.
-    invariant world.is_sound()
+    // The proof is an induction on the steps, and this is what it carries from one to the next.
+    invariant members.size == size and World { members }.is_sound()
+    invariant every (from, status) in sent { World { members }.is_true(from, status) }
+    invariant every value: Int {
+      if World { members }.was_proposed(value) { proposes(steps, value) }
+    }
 
-    if id < world.members.size { world = world.after(id, step) }
+    invariant every voter in 0..size { members[voter].votes.is_empty() or takes_part(steps, voter) }
+
+    if id >= size { continue }
+    spec world = World { members }
+    proof what_soundness_means(world)
+    if step is :send { sent.push((id, members[id].status())) }
+    members[id] = member_after(members, sent, id, step)
+    proof statuses_last(world, members[id])
   }
 
-  prove every a in 0..world.members.size {
+  proof what_soundness_means(World { members })
+  prove every member in members {
+    member.decided.is_empty() or range_list(0, size).count(id => takes_part(steps, id)) * 2 > size
+  } by {
+    prove World { members }.is_decided(0, member.decided[0])
+  }
+
+  members
+}
+
+spec fn proposes(steps: [(Size, Step)], value: Int) -> Bool {
+  any (_, step) in steps { step is :propose(proposed) and proposed == value }
+}
+
+spec fn takes_part(steps: [(Size, Step)], id: Int) -> Bool {
+  any (actor, step) in steps { actor == id and step is :follow | :propose(_) }
+}
+
+fn member_after(
+  members: [Member<Int>],
+  sent: [(Size, Status<Int>)],
+  id: Size,
+  step: Step,
+) -> Member<Int> {
+  spec world = World { members }
+  proved require world.is_sound() and id < members.size
+  proved require every (from, status) in sent { world.is_true(from, status) }
+  claim world.admits(result) and result.is_later_than(members[id])
+  claim step is :follow | :propose(_) or identical(result.votes, members[id].votes)
+  claim result.proposals
+    == members[id].proposals + if step is :propose(value) { [value] } else { [] }
+
+  proof what_soundness_means(world)
+  var member = members[id]
+  prove identical(world.with_member(member), world)
+  prove world.admits(member)
+  match step {
+    :send => {}
+    :hear(message) => if sent.get(message) is some((from, status)) { member.hear(from, status) }
+    :campaign => member.campaign()
+    :follow => member.follow()
+    :propose(value) => member.propose(value)
+    :decide => member.decide()
+    :learn(teacher, first, end) => if members.get(teacher) is some(other)
+        and first <= end <= other.decided.size {
+      prove world.has_decided(first, other.decided[first..end])
+      member.learn(first, other.decided[first..end])
+    }
+    :restart => member.restart()
+  }
+
+  member
+}
+
+pub proof fn starts_sound<T>(world: World<T>) {
+  require every id in 0..world.members.size { world.members[id].is_new(id, world.members.size) }
+  claim world.is_sound()
+
+  unfold world.is_sound()
+}
+
+pub spec fn Member.is_new<T>(self, id: Int, size: Int) -> Bool {
+  @id == id
+    and @known.size == size
+    and @decided.is_empty()
+    and @votes.is_empty()
+    and @proposals.is_empty()
+    and every status in @known { status.promised == 0 and status.vote is none }
+}
+
+// What a member has said stays true, whatever any member does next.
+pub proof fn statuses_last<T>(world: World<T>, member: Member<T>) {
+  require world.admits(member), member.is_later_than(world.members[member.id])
+  claim every id: Int, status: Status<T> {
+    if world.is_true(id, status) { world.with_member(member).is_true(id, status) }
+  }
+
+  facts_last(world, world.with_member(member))
+}
+
+// In a sound world the logs agree, and each value in them was proposed and chosen.
+pub proof fn what_soundness_means<T>(world: World<T>) {
+  require world.is_sound()
+  claim every id in 0..world.members.size {
+    member = world.members[id]
+    member.id == id
+      and world.is_true(id, member.known[member.id])
+      and every slot in 0..member.decided.size {
+        world.is_decided(slot, member.decided[slot]) and world.was_proposed(member.decided[slot])
+      }
+  }
+
+  claim every a in 0..world.members.size {
     every b in 0..world.members.size {
       every slot in 0..min(world.members[a].decided.size, world.members[b].decided.size) {
-        world.members[a].decided[slot] == world.members[b].decided[slot]
+        identical(world.members[a].decided[slot], world.members[b].decided[slot])
       }
     }
-  } by {
-    one_value_is_decided(world)
   }
 
-  world.members
+  unfold world.is_sound()
+  one_value_is_decided(world)
+  prove every vote: Vote<T> {
+    if world.is_chosen(vote) { world.was_proposed(vote.value) }
+  } by {
+    chosen_vote_is_sound(world, vote)
+  }
 }
 
-type World {
-  members: List<Member<Int>>,
-  sent: List<(Size, Status<Int>)>,
-  votes: List<(Size, Vote<Int>)>,  // Every vote ever cast, with its voter.
+pub spec fn is_among<T: Exact>(item: T, items: [T]) -> Bool {
+  any other in items { identical(other, item) }
 }
 
-spec fn World.promised(self, id: Int) -> Int {
+spec fn Status.covers<T>(self, vote: Vote<T>) -> Bool {
+  @vote is some(last) and vote.slot <= last.slot and vote.ballot <= last.ballot
+}
+
+// What a status says about its member, however old it is.
+pub spec fn Member.stands_by<T>(self, status: Status<T>) -> Bool {
+  status.promised <= @known[@id].promised
+    and (if status.vote is some(last) { is_among(last, @votes) and last.ballot <= status.promised })
+    and every vote in @votes {
+      if vote.ballot < status.promised { status.covers(vote) }
+    }
+}
+
+// Nothing is taken back, and no promise is broken.
+pub spec fn Member.is_later_than<T>(self, before: Member<T>) -> Bool {
+  @id == before.id
+    and @known.size == before.known.size
+    and @known[@id].promised >= before.known[@id].promised
+    and before.decided.is_prefix_of(@decided)
+    and before.proposals.is_prefix_of(@proposals)
+    and before.votes.is_prefix_of(@votes)
+    and every at in before.votes.size..@votes.size {
+      @votes[at].ballot >= before.known[@id].promised
+    }
+}
+
+spec fn Member.has_just_cast<T>(self, before: Member<T>, vote: Vote<T>) -> Bool {
+  @is_later_than(before)
+    and identical(@votes, before.votes + [vote])
+    and identical(@decided, before.decided)
+    and @known[@id].promised == before.known[@id].promised
+    and every peer in 0..@known.size { peer == @id or identical(@known[peer], before.known[peer]) }
+}
+
+// If this member knows of any votes in the slot, the latest of them has this vote's value.
+spec fn Member.calls_for<T>(self, vote: Vote<T>) -> Bool {
+  every status in @known {
+    if status.vote is some(seen) and seen.slot == vote.slot {
+      any best in @known {
+        best.vote is some(latest)
+          and latest.slot == vote.slot
+          and latest.ballot >= seen.ballot
+          and identical(latest.value, vote.value)
+      }
+    }
+  }
+}
+
+// All the members at one moment. Only proofs look at them together.
+pub data World<T> { members: List<Member<T>> }
+
+pub spec fn World.with_member<T>(self, member: Member<T>) -> World<T> {
+  if member.id >= @members.size { return self }
+  World { members: @members.with_item_at(member.id, member) }
+}
+
+// Whether the world would be sound with this member in its place.
+pub spec fn World.admits<T>(self, member: Member<T>) -> Bool {
+  member.id < @members.size and @with_member(member).is_sound()
+}
+
+spec fn World.promised<T>(self, id: Int) -> Int {
   if @members.get(id) is some(member) { member.known[member.id].promised } else { 0 }
 }
 
-spec fn World.voted(self, id: Int, vote: Vote<Int>) -> Bool {
-  any (voter, cast) in @votes { voter == id and cast == vote }
+pub spec fn World.voted<T>(self, id: Int, vote: Vote<T>) -> Bool {
+  @members.get(id) is some(member) and is_among(vote, member.votes)
 }
 
-spec fn World.is_chosen(self, vote: Vote<Int>) -> Bool {
+// A majority has cast this vote.
+pub spec fn World.is_chosen<T>(self, vote: Vote<T>) -> Bool {
   opaque
   range_list(0, @members.size).count(id => @voted(id, vote)) * 2 > @members.size
 }
 
 // A majority has cast this vote, or is still free to.
-spec fn World.may_be_chosen(self, vote: Vote<Int>) -> Bool {
+spec fn World.may_be_chosen<T>(self, vote: Vote<T>) -> Bool {
   opaque
   range_list(0, @members.size).count(id => @voted(id, vote) or @promised(id) <= vote.ballot) * 2
     > @members.size
 }
 
 // No lower ballot can choose another value for this vote's slot.
-spec fn World.is_safe(self, vote: Vote<Int>) -> Bool {
-  every lower: Vote<Int> {
+spec fn World.is_safe<T>(self, vote: Vote<T>) -> Bool {
+  every lower: Vote<T> {
     if lower.slot == vote.slot and lower.ballot < vote.ballot and @may_be_chosen(lower) {
-      lower.value == vote.value
+      identical(lower.value, vote.value)
     }
   }
 }
 
-spec fn World.is_decided(self, slot: Int, value: Int) -> Bool {
-  any vote: Vote<Int> {
-    @is_chosen(vote) and vote.slot == slot and vote.value == value
+pub spec fn World.is_decided<T>(self, slot: Int, value: T) -> Bool {
+  any vote: Vote<T> {
+    @is_chosen(vote) and vote.slot == slot and identical(vote.value, value)
   }
 }
 
-spec fn covers(status: Status<Int>, vote: Vote<Int>) -> Bool {
-  status.vote is some(last) and vote.slot <= last.slot and vote.ballot <= last.ballot
+pub spec fn World.has_decided<T>(self, first: Int, values: [T]) -> Bool {
+  every at in 0..values.size { @is_decided(first + at, values[at]) }
 }
 
-// What a status says about its member, however old it is.
-spec fn World.is_true(self, id: Int, status: Status<Int>) -> Bool {
-  0 <= id < @members.size
-    and status.promised <= @promised(id)
-    and (if status.vote is some(last) { @voted(id, last) and last.ballot <= status.promised })
-    and every vote: Vote<Int> {
-      if @voted(id, vote) and vote.ballot < status.promised { covers(status, vote) }
-    }
+pub spec fn World.was_proposed<T>(self, value: T) -> Bool {
+  any id in 0..@members.size { is_among(value, @members[id].proposals) }
+}
+
+pub spec fn World.is_true<T>(self, id: Int, status: Status<T>) -> Bool {
+  @members.get(id) is some(member) and member.stands_by(status)
 }
 
 // All that this member has heard and decided is true.
-spec fn World.bears_out(self, member: Member<Int>) -> Bool {
+spec fn World.bears_out<T>(self, member: Member<T>) -> Bool {
   member.known.size == @members.size
     and (every peer in 0..member.known.size {
-      member.known[peer].promised <= member.known[member.id].promised
-        and (peer == member.id or @is_true(peer, member.known[peer]))
+      peer == member.id or @is_true(peer, member.known[peer])
     })
     and every slot in 0..member.decided.size { @is_decided(slot, member.decided[slot]) }
 }
 
-spec fn World.has_sound_member(self, id: Int) -> Bool {
-  member = @members.get(id) else return false
-  own = member.known[member.id]
-  member.id == id
-    and @bears_out(member)
-    and @is_true(id, own)
-    and (if own.vote is some(last) { last.slot <= member.decided.size })
-    and every vote: Vote<Int> {
-      if @voted(id, vote) { covers(own, vote) }
-    }
-}
-
 // A vote is safe, its ballot's leader cast it too, and a ballot has one value for each slot.
-spec fn World.has_sound_votes(self) -> Bool {
-  every id: Int, vote: Vote<Int> {
+spec fn World.has_sound_votes<T>(self) -> Bool {
+  every id: Int, vote: Vote<T> {
     if @voted(id, vote) {
-      0 <= id < @members.size
-        and @is_safe(vote)
+      @is_safe(vote)
         and @voted(vote.ballot % @members.size, vote)
         and @has_no_rival(vote)
+        and @was_proposed(vote.value)
     }
   }
 }
 
-spec fn World.has_no_rival(self, vote: Vote<Int>) -> Bool {
-  every id: Int, other: Vote<Int> {
+spec fn World.has_no_rival<T>(self, vote: Vote<T>) -> Bool {
+  every id: Int, other: Vote<T> {
     if @voted(id, other) and other.slot == vote.slot and other.ballot == vote.ballot {
-      other == vote
+      identical(other, vote)
     }
   }
 }
 
-spec fn World.is_sound(self) -> Bool {
+pub spec fn World.is_sound<T>(self) -> Bool {
+  opaque
   @has_sound_votes()
-    and (every id in 0..@members.size { @has_sound_member(id) })
-    and every (id, status) in @sent { @is_true(id, status) }
+    and every id in 0..@members.size { @members[id].id == id and @bears_out(@members[id]) }
 }
 
-fn World.after(self, id: Size, step: Step) -> World {
-  proved require @is_sound() and id < @members.size
-  claim result.is_sound()
-
-  prove @has_sound_member(id)
-  var member = @members[id]
-  match step {
-    :send => {
-      var next = copy self
-      next.sent.push((id, member.status()))
-      proof facts_last(self, next)
-
-      next
-    }
-    :hear(message) => {
-      (from, status) = @sent.get(message) else return self
-      member.hear(from, status)
-      @with_knowledge(member)
-    }
-    :campaign => {
-      member.campaign()
-      @with_knowledge(member)
-    }
-    :restart => {
-      member.restart()
-      @with_knowledge(member)
-    }
-    :learn(teacher, first, end) => {
-      if teacher >= @members.size or not (first <= end <= @members[teacher].decided.size) {
-        return self
-      }
-
-      member.learn(first, @members[teacher].decided[first..end])
-      @with_knowledge(member)
-    }
-    :decide => {
-      if member.latest_vote() is some(vote) {
-        proof counted_votes_are_cast(self, id, vote)
-      }
-
-      member.decide()
-      @with_knowledge(member)
-    }
-    :follow => {
-      member.follow()
-      @with_vote(member)
-    }
-    :propose(value) => {
-      member.propose(value)
-      if @members[id].can_propose() and member.status().vote is some(vote) {
-        proof proposal_is_safe(self, id, vote)
-      }
-
-      @with_vote(member)
-    }
-  }
-}
-
-// Puts back a member that has heard, promised or decided something, but hasn't voted.
-fn World.with_knowledge(self, member: Member<Int>) -> World {
-  proved require @is_sound() and @bears_out(member)
-  proved require member.status().promised >= @promised(member.id)
-  proved require member.status().vote == @members[member.id].status().vote
-  proved require member.decided.size >= @members[member.id].decided.size
-  claim result.is_sound()
-
-  var next = copy self
-  next.members[member.id] = member
-  proof facts_last(self, next)
-
-  next
-}
-
-// Puts back a member that may have voted, and has done nothing else.
-fn World.with_vote(self, member: Member<Int>) -> World {
-  proved require @is_sound() and @bears_out(member)
-  proved require member.status().promised == @promised(member.id)
-  proved require member.decided.size == @members[member.id].decided.size
-  proved require member.status().vote == @members[member.id].status().vote
-    or (member.status().vote is some(vote) and @may_cast(member, vote))
-  claim result.is_sound()
-
-  if member.status().vote == @members[member.id].status().vote { return @with_knowledge(member) }
-  vote = member.status().vote else panic("a vote is never taken back")
-  var next = copy self
-  next.members[member.id] = member
-  next.votes.push((member.id, vote))
-  prove every id: Int, other: Vote<Int> {
-    next.voted(id, other) == (@voted(id, other) or (id == member.id and other == vote))
-  }
-
-  proof facts_last(self, next)
-  prove every id in 0..@members.size { next.has_sound_member(id) } by {
-    prove @has_sound_member(id)
-  }
-
-  next
-}
-
-spec fn World.may_cast(self, member: Member<Int>, vote: Vote<Int>) -> Bool {
+spec fn World.may_cast<T>(self, member: Member<T>, vote: Vote<T>) -> Bool {
   leader = vote.ballot % member.known.size
-  vote.slot == member.decided.size
-    and vote.ballot == @promised(member.id)
-    and @is_safe(vote)
+  @is_safe(vote)
     and @has_no_rival(vote)
     and (leader == member.id or @voted(leader, vote))
+    and (@was_proposed(vote.value) or is_among(vote.value, member.proposals))
 }
 
 // While promises only rise and are kept, nothing that a member relies on stops being true.
-proof fn facts_last(before: World, after: World) {
+proof fn facts_last<T>(before: World<T>, after: World<T>) {
   require after.members.size == before.members.size
-  require every id in 0..before.members.size { after.promised(id) >= before.promised(id) }
-  require every id: Int, vote: Vote<Int> {
+  require every id in 0..before.members.size { after.members[id].is_later_than(before.members[id]) }
+
+  claim every id: Int, vote: Vote<T> {
+    if before.voted(id, vote) { after.voted(id, vote) }
+  }
+
+  claim every vote: Vote<T> {
+    if before.is_safe(vote) { after.is_safe(vote) }
+  }
+
+  claim every slot: Int, value: T {
+    if before.is_decided(slot, value) { after.is_decided(slot, value) }
+  }
+
+  claim every id: Int, status: Status<T> {
+    if before.is_true(id, status) { after.is_true(id, status) }
+  }
+
+  claim every value: T {
+    if before.was_proposed(value) { after.was_proposed(value) }
+  }
+
+  prove every id: Int, vote: Vote<T> {
     if before.voted(id, vote) {
       after.voted(id, vote)
     } else if after.voted(id, vote) {
@@ -271,34 +354,159 @@ proof fn facts_last(before: World, after: World) {
     }
   }
 
-  claim every vote: Vote<Int> {
-    if before.is_safe(vote) { after.is_safe(vote) }
-  }
+  prove every id in 0..before.members.size { after.promised(id) >= before.promised(id) }
 
-  claim every slot: Int, value: Int {
-    if before.is_decided(slot, value) { after.is_decided(slot, value) }
-  }
-
-  claim every id: Int, status: Status<Int> {
-    if before.is_true(id, status) { after.is_true(id, status) }
+  prove every vote: Vote<T> {
+    if before.is_chosen(vote) { after.is_chosen(vote) }
+  } by {
+    unfold before.is_chosen(vote)
+    unfold after.is_chosen(vote)
   }
 
   // A vote that has been ruled out stays ruled out.
-  prove every vote: Vote<Int> {
+  prove every vote: Vote<T> {
     if after.may_be_chosen(vote) { before.may_be_chosen(vote) }
   }
 }
 
-proof fn counted_votes_are_cast(world: World, id: Size, vote: Vote<Int>) {
+// A member may promise anything, forget what it has heard, and take in whatever is true.
+proof fn knowing_is_sound<T>(world: World<T>, before: Member<T>, after: Member<T>) {
+  require world.admits(before), after.is_later_than(before), identical(after.votes, before.votes)
+  require every peer in 0..after.known.size {
+    status = after.known[peer]
+    peer == after.id
+      or identical(status, before.known[peer])
+      or (status.promised == 0 and status.vote is none)
+      or world.with_member(before).is_true(peer, status)
+  }
+
+  require every slot in before.decided.size..after.decided.size {
+    world.with_member(before).is_decided(slot, after.decided[slot])
+  }
+
+  claim world.admits(after)
+
+  earlier = world.with_member(before)
+  later = world.with_member(after)
+  known_votes_are_cast(earlier, before.id)
+  prove earlier.bears_out(after)
+  unfold earlier.is_sound()
+  unfold later.is_sound()
+  facts_last(earlier, later)
+  prove every id: Int, vote: Vote<T> { later.voted(id, vote) == earlier.voted(id, vote) }
+  prove later.has_sound_votes()
+  prove every id in 0..later.members.size {
+    later.members[id].id == id and later.bears_out(later.members[id])
+  } by {
+    prove earlier.bears_out(later.members[id])
+  }
+}
+
+proof fn voting_is_sound<T>(world: World<T>, before: Member<T>, after: Member<T>, vote: Vote<T>) {
+  require world.admits(before), after.has_just_cast(before, vote)
+  require world.with_member(before).may_cast(after, vote)
+  claim world.admits(after)
+
+  earlier = world.with_member(before)
+  later = world.with_member(after)
+  unfold earlier.is_sound()
+  unfold later.is_sound()
+  facts_last(earlier, later)
+  prove every id: Int, other: Vote<T> {
+    later.voted(id, other)
+      == (earlier.voted(id, other) or (id == after.id and identical(other, vote)))
+  }
+
+  prove later.was_proposed(vote.value)
+  prove later.has_sound_votes()
+  prove earlier.bears_out(before)
+  prove every id in 0..later.members.size {
+    later.members[id].id == id and later.bears_out(later.members[id])
+  } by {
+    prove earlier.bears_out(later.members[id])
+  }
+}
+
+// Any vote that a member knows of was really cast.
+proof fn known_votes_are_cast<T>(world: World<T>, id: Int) {
+  require world.is_sound(), 0 <= id < world.members.size
+  claim world.has_sound_votes()
+    and world.members[id].id == id
+    and world.bears_out(world.members[id])
+  claim every peer in 0..world.members.size { world.is_true(peer, world.members[id].known[peer]) }
+  claim every peer in 0..world.members.size {
+    if world.members[id].known[peer].vote is some(vote) { world.voted(peer, vote) }
+  }
+
+  unfold world.is_sound()
+}
+
+proof fn following_is_sound<T>(world: World<T>, before: Member<T>, after: Member<T>) {
+  require world.admits(before)
+  require identical(after, before)
+    or (after.known[after.id].vote is some(vote)
+      and after.has_just_cast(before, vote)
+      and any peer in 0..before.known.size { identical(before.known[peer].vote, some(vote)) })
+  claim world.admits(after)
+
+  if not identical(after, before) and after.known[after.id].vote is some(vote) {
+    known_votes_are_cast(world.with_member(before), before.id)
+    voting_is_sound(world, before, after, vote)
+  }
+}
+
+proof fn deciding_is_sound<T>(world: World<T>, before: Member<T>, after: Member<T>, vote: Vote<T>) {
+  require world.admits(before), after.is_later_than(before), vote.slot == before.decided.size
+  require identical(after.votes, before.votes), identical(after.known, before.known)
+  require identical(after.decided, before.decided + [vote.value])
+  require any status in before.known { identical(status.vote, some(vote)) }
+  require before.known.count(status => status.has_vote(vote.slot, vote.ballot)) * 2
+    > before.known.size
+  claim world.admits(after)
+
+  earlier = world.with_member(before)
+  known_votes_are_cast(earlier, before.id)
+  counted_votes_are_cast(earlier, before.id, vote)
+  prove earlier.is_decided(vote.slot, vote.value)
+  knowing_is_sound(world, before, after)
+}
+
+proof fn proposing_is_sound<T>(
+  world: World<T>,
+  before: Member<T>,
+  after: Member<T>,
+  vote: Vote<T>,
+) {
+  require world.admits(before), after.has_just_cast(before, vote)
+  require vote.slot == before.decided.size, vote.ballot == before.known[before.id].promised
+  require vote.ballot % before.known.size == before.id
+  require not before.known[before.id].has_vote(vote.slot, vote.ballot)
+  require before.known.count(status => status.backs(vote.slot, vote.ballot)) * 2 > before.known.size
+  require before.calls_for(vote)
+  require is_among(vote.value, after.proposals) or any status in before.known {
+    status.vote is some(seen) and identical(seen.value, vote.value)
+  }
+
+  claim world.admits(after)
+
+  earlier = world.with_member(before)
+  known_votes_are_cast(earlier, before.id)
+  proposal_is_safe(earlier, before.id, vote)
+  prove earlier.has_no_rival(vote)
+  voting_is_sound(world, before, after, vote)
+}
+
+proof fn counted_votes_are_cast<T>(world: World<T>, id: Size, vote: Vote<T>) {
   require world.is_sound(), id < world.members.size
-  require any status in world.members[id].known { status.vote == vote }
+  require any status in world.members[id].known { identical(status.vote, some(vote)) }
   claim if world.members[id].known.count(status => status.has_vote(vote.slot, vote.ballot)) * 2
       > world.members.size {
     world.is_chosen(vote)
   }
 
   known = world.members[id].known
-
+  known_votes_are_cast(world, id)
+  prove world.has_no_rival(vote)
   count_by_index(
     known,
     status => status.has_vote(vote.slot, vote.ballot),
@@ -308,28 +516,18 @@ proof fn counted_votes_are_cast(world: World, id: Size, vote: Vote<Int>) {
 
 // The heart of Paxos. Any majority that could choose a lower ballot has a member who backs this
 // one. That member can no longer vote there, so it already has, and the leader has seen its vote.
-proof fn proposal_is_safe(world: World, id: Size, vote: Vote<Int>) {
+proof fn proposal_is_safe<T>(world: World<T>, id: Size, vote: Vote<T>) {
   require world.is_sound(), id < world.members.size
   require world.members[id].known.count(status => status.backs(vote.slot, vote.ballot)) * 2
     > world.members.size
-  require every status in world.members[id].known {
-    if status.vote is some(seen) and seen.slot == vote.slot {
-      any best in world.members[id].known {
-        best.vote is some(latest)
-          and latest.slot == vote.slot
-          and latest.ballot >= seen.ballot
-          and latest.value == vote.value
-      }
-    }
-  }
-
+  require world.members[id].calls_for(vote)
   claim world.is_safe(vote)
 
   known = world.members[id].known
-  prove world.has_sound_member(id)
-  prove every lower: Vote<Int> {
+  known_votes_are_cast(world, id)
+  prove every lower: Vote<T> {
     if lower.slot == vote.slot and lower.ballot < vote.ballot and world.may_be_chosen(lower) {
-      lower.value == vote.value
+      identical(lower.value, vote.value)
     }
   } by {
     count_by_index(
@@ -352,15 +550,30 @@ proof fn proposal_is_safe(world: World, id: Size, vote: Vote<Int>) {
   }
 }
 
-proof fn one_value_is_decided(world: World) {
+proof fn one_value_is_decided<T>(world: World<T>) {
   require world.has_sound_votes()
-  claim every slot: Int, a: Int, b: Int {
-    if world.is_decided(slot, a) and world.is_decided(slot, b) { a == b }
+  claim every slot: Int, a: T, b: T {
+    if world.is_decided(slot, a) and world.is_decided(slot, b) { identical(a, b) }
   }
 
-  prove every vote: Vote<Int> {
-    if world.is_chosen(vote) { world.may_be_chosen(vote) }
+  prove every a: Vote<T>, b: Vote<T> {
+    if world.is_chosen(a) and world.is_chosen(b) and a.slot == b.slot {
+      identical(a.value, b.value)
+    }
+  } by {
+    chosen_vote_is_sound(world, a)
+    chosen_vote_is_sound(world, b)
   }
+}
+
+proof fn chosen_vote_is_sound<T>(world: World<T>, vote: Vote<T>) {
+  require world.has_sound_votes(), world.is_chosen(vote)
+  claim world.may_be_chosen(vote) and world.is_safe(vote) and world.has_no_rival(vote)
+  claim world.was_proposed(vote.value) and world.voted(vote.ballot % world.members.size, vote)
+
+  unfold world.is_chosen(vote)
+  unfold world.may_be_chosen(vote)
+  prove any id in 0..world.members.size { world.voted(id, vote) }
 }
 
 proof fn count_by_index<T: Exact>(items: [T], by_item: fn(T) -> Bool, by_index: fn(Int) -> Bool) {
