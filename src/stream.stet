@@ -3,7 +3,9 @@
 //
 // Paxos orders batches of entries. This adds what Paxos needs to get anywhere on a bad network:
 // resending, catching up, and replacing a leader that has gone quiet.
-import ./paxos { Ballot, Member, Status }
+import ./paxos { Ballot, Member, Status, is_among }
+
+part proofs/order
 
 // These bound the size of a message. What doesn't fit goes in a later one.
 const submissions_per_message = 256
@@ -35,14 +37,35 @@ pub type Stream<T: Owned> {
   // These survive a crash.
   pub readonly member: Member<Batch<T>>,
   outbox: Deque<Submission<T>>,  // This node's submissions, until they're delivered.
-  delivered: List<Size>,         // How many of each node's submissions have been delivered.
+  next_sequence: Size = 0,
+  delivered: List<Size>,  // How many of each node's submissions have been delivered.
   delivered_slots: Size = 0,
 
   // These don't.
   peers: List<Peer<T>>,
   timer: ElectionTimer = ElectionTimer {},
   has_news: Bool = false,
+
+  // All that this node has ever submitted, and all that `advance` has returned.
+  pub readonly submitted: ProofOnly<List<Submission<T>>> = proof_only([]),
+  pub readonly order: ProofOnly<List<Submission<T>>> = proof_only([]),
 }
+  claim @submitted.size == @next_sequence
+  claim every at, submission in @submitted {
+    submission.origin == @member.id and submission.sequence == at
+  }
+  // What's delivered depends on nothing but the log.
+  claim @delivered_slots <= @member.decided.size
+    and identical(@order, order_of(@delivered.size, @member.decided[..@delivered_slots]))
+  claim every origin, count in @delivered { count == count_from(origin, @order) }
+  // A submission stays in the outbox until it has been delivered.
+  claim @outbox.size <= @submitted.size
+    and @submitted.size - @outbox.size <= count_from(@member.id, @order)
+    and every at, submission in @outbox.items() {
+      identical(submission, @submitted[@submitted.size - @outbox.size + at])
+    }
+  claim every method except [submit] { identical(@submitted, old @submitted) }
+  claim every method except [advance, deliver] { identical(@order, old @order) }
 
 pub fn Stream.new<T: Copy + Owned>(id: Size, nodes: Size) -> Stream<T> {
   Stream {
@@ -56,11 +79,15 @@ pub fn Stream.new<T: Copy + Owned>(id: Size, nodes: Size) -> Stream<T> {
 pub fn Stream.is_waiting(self) -> Bool { not @outbox.is_empty() }
 
 pub fn Stream.submit<T: Copy + Owned>(edit self, take entry: T) {
-  sequence = @delivered[@member.id] + @outbox.size
+  claim @submitted.size == old @submitted.size + 1 and (old @submitted).is_prefix_of(@submitted)
+  claim identical(@submitted[old @submitted.size].entry.value, entry)
 
   // If others are waiting already, this one can go with the next tick or decision.
   if not @is_waiting() { @has_news = true }
-  @outbox.push_back(Submission { origin: @member.id, sequence, entry: Frozen.of(entry) })
+  submission = Submission { origin: @member.id, sequence: @next_sequence, entry: Frozen.of(entry) }
+  @submitted = proof_only(@submitted + [submission])
+  @next_sequence += 1
+  @outbox.push_back(submission)
 }
 
 pub fn Stream.receive<T: Copy + Owned>(edit self, take message: Message<T>) {
@@ -87,8 +114,13 @@ pub fn Stream.restart(edit self) {
 
 // Takes every step that's now possible, and returns the submissions that are next in the stream.
 pub fn Stream.advance<T: Copy + Owned>(edit self) -> List<Submission<T>> {
+  claim identical(@order, old @order + result)
+  claim identical(@order, order_of(@delivered.size, @member.decided))
+
   var ready = List<Submission<T>>()
   loop {
+    invariant identical(@order, old @order + ready) and identical(@submitted, old @submitted)
+
     before = (@member.status().progress(), @delivered_slots)
     @member.follow()
     @member.decide()
@@ -100,12 +132,30 @@ pub fn Stream.advance<T: Copy + Owned>(edit self) -> List<Submission<T>> {
 }
 
 fn Stream.deliver<T: Copy + Owned>(edit self, edit ready: List<Submission<T>>) {
-  for batch in @member.decided[@delivered_slots..] {
-    ready.append(in_sequence(edit @delivered, batch))
+  claim (old ready).is_prefix_of(ready) and identical(@order, old @order + ready[old ready.size..])
+  claim @delivered_slots == @member.decided.size
+
+  for slot in @delivered_slots..@member.decided.size {
+    invariant @delivered.size == old @delivered.size
+    invariant identical(@order, order_of(@delivered.size, @member.decided[..slot]))
+    invariant every origin, count in @delivered { count == count_from(origin, @order) }
+    invariant (old ready).is_prefix_of(ready)
+      and identical(@order, old @order + ready[old ready.size..])
+
+    prove @delivered == counts_in(@delivered.size, @order)
+    next = in_sequence(edit @delivered, @member.decided[slot])
+    @order = proof_only(@order + next)
+    ready.append(next)
   }
 
   @delivered_slots = @member.decided.size
   while @outbox.first() is some(oldest) and oldest.sequence < @delivered[@member.id] {
+    invariant @outbox.size <= @submitted.size
+      and @submitted.size - @outbox.size <= count_from(@member.id, @order)
+    invariant every at, submission in @outbox.items() {
+      identical(submission, @submitted[@submitted.size - @outbox.size + at])
+    }
+
     _ = @outbox.pop_front()
     @timer = ElectionTimer {}
   }
@@ -124,8 +174,18 @@ fn in_sequence<T: Copy + Owned>(
   edit counts: List<Size>,
   offered: [Submission<T>],
 ) -> List<Submission<T>> {
+  claim identical(result, next_in(old counts, offered))
+  claim counts.size == old counts.size
+  claim every origin, count in counts { count == (old counts)[origin] + count_from(origin, result) }
+
   var kept = List<Submission<T>>()
-  for submission in offered {
+  for at, submission in offered {
+    invariant identical(kept, next_in(old counts, offered[..at]))
+    invariant counts.size == old counts.size
+    invariant every origin, count in counts {
+      count == (old counts)[origin] + count_from(origin, kept)
+    }
+
     if submission.sequence != counts[submission.origin] { continue }
     counts[submission.origin] += 1
     kept.push(submission)
