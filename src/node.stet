@@ -2,8 +2,10 @@
 // requests, messages and ticks, and calls `advance` after each to see what comes of it.
 import ./certifier { Verdict, WriteSet }
 import ./replica { Replica }
-import ./stream { Stream }
+import ./stream { Mesh, Stream }
 import ./transaction { Transaction }
+
+part proofs/cluster
 
 const ticks_per_horizon = 10
 
@@ -27,6 +29,7 @@ pub type Node {
   reported_horizon: Size = 0,
   ticks: Size = 0,
 }
+  claim every method except [receive] { @stream.comes_from(old @stream, none) }
 
 pub fn Node.new(id: Size, nodes: Size) -> Node {
   Node { replica: Replica.new(nodes), stream: Stream<Entry>(id, nodes) }
@@ -46,7 +49,11 @@ pub fn Node.submit(edit self, name: Str) -> Bool {
   true
 }
 
-pub fn Node.receive(edit self, take message: Message) { @stream.receive(message) }
+pub fn Node.receive(edit self, take message: Message) {
+  claim @stream.comes_from(old @stream, message)
+
+  @stream.receive(message)
+}
 
 pub fn Node.tick(edit self) {
   @stream.tick()
@@ -74,6 +81,8 @@ pub fn Node.crash(edit self) {
 }
 
 pub fn Node.advance(edit self) -> Output uses nothing {
+  claim every message in result.messages { @stream.stands_by(message) }
+
   var rulings = List<Ruling>()
   for submission in @stream.advance() {
     if rule(edit @replica, submission.origin, submission.entry) is some(ruling) {

@@ -39,3 +39,14 @@ test "a node that hears from nobody commits nothing" {
   expect node.rulings() == []
   expect not node.is_idle()
 }
+
+test "the proof's adversary can reach a commit" {
+  cluster = cluster_after(3, [
+    (0, :begin(sign_up(1, "a"))),
+    (0, :submit("t1")),
+    (0, :advance),
+    (1, :receive(0)),
+    (1, :advance),
+  ])
+  expect cluster.nodes.map(node => node.replica.certifier.commits) == [0, 1, 0]
+}

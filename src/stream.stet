@@ -3,9 +3,9 @@
 //
 // Paxos orders batches of entries. This adds what Paxos needs to get anywhere on a bad network:
 // resending, catching up, and replacing a leader that has gone quiet.
-import ./paxos { Ballot, Member, Status, is_among }
+import ./paxos { Ballot, Member, Status, World, is_among }
 
-part proofs/order
+part proofs/order, proofs/delivery
 
 // These bound the size of a message. What doesn't fit goes in a later one.
 const submissions_per_message = 256
@@ -49,6 +49,8 @@ pub type Stream<T: Owned> {
   // All that this node has ever submitted, and all that `advance` has returned.
   pub readonly submitted: ProofOnly<List<Submission<T>>> = proof_only([]),
   pub readonly order: ProofOnly<List<Submission<T>>> = proof_only([]),
+  // Every submission that it has been sent.
+  heard: ProofOnly<List<Submission<T>>> = proof_only([]),
 }
   claim @submitted.size == @next_sequence
   claim every at, submission in @submitted {
@@ -64,6 +66,10 @@ pub type Stream<T: Owned> {
     and every at, submission in @outbox.items() {
       identical(submission, @submitted[@submitted.size - @outbox.size + at])
     }
+  // It proposes only what it has submitted or been sent.
+  claim every peer in @peers { @knows_all(peer.submissions) }
+  claim every batch in @member.proposals { @knows_all(batch) }
+  claim every method except [receive] { @comes_from(old self, none) }
   claim every method except [submit] { identical(@submitted, old @submitted) }
   claim every method except [advance, deliver] { identical(@order, old @order) }
 
@@ -91,8 +97,22 @@ pub fn Stream.submit<T: Copy + Owned>(edit self, take entry: T) {
 }
 
 pub fn Stream.receive<T: Copy + Owned>(edit self, take message: Message<T>) {
+  claim @comes_from(old self, message)
+
+  @heard = proof_only(@heard + message.submissions)
   promised = @member.status().promised
   @member.hear(message.from, message.status)
+  prove every world: World<Batch<T>> {
+    earlier = world.with_member(old @member)
+    if world.admits(old @member) and message.is_true_in(earlier) {
+      world.admits(@member)
+        and world.with_member(@member).has_decided(message.first_slot, message.batches)
+    }
+  } by {
+    prove identical(world.with_member(old @member).with_member(@member), world.with_member(@member))
+    paxos.news_stays_true(world.with_member(old @member), @member)
+  }
+
   if @member.status().promised != promised { @has_news = true }
   @member.learn(message.first_slot, message.batches)
 
@@ -120,6 +140,7 @@ pub fn Stream.advance<T: Copy + Owned>(edit self) -> List<Submission<T>> {
   var ready = List<Submission<T>>()
   loop {
     invariant identical(@order, old @order + ready) and identical(@submitted, old @submitted)
+    invariant @comes_from(old self, none)
 
     before = (@member.status().progress(), @delivered_slots)
     @member.follow()
@@ -165,7 +186,12 @@ fn Stream.propose<T: Copy + Owned>(edit self) {
   if not @member.can_propose() { return }
   var counts = copy @delivered
   var batch = in_sequence(edit counts, @oldest_submissions())
-  for peer in @peers { batch.append(in_sequence(edit counts, peer.submissions)) }
+  for peer in @peers {
+    invariant @knows_all(batch)
+
+    batch.append(in_sequence(edit counts, peer.submissions))
+  }
+
   if not batch.is_empty() { @member.propose(Frozen.of(batch)) }
 }
 
@@ -195,11 +221,15 @@ fn in_sequence<T: Copy + Owned>(
 }
 
 fn Stream.oldest_submissions<T: Copy + Owned>(self) -> List<Submission<T>> {
+  claim @knows_all(result)
+
   List.filled_by(min(@outbox.size, submissions_per_message), at => @outbox[at])
 }
 
 // A message for each other node, if there's anything to tell them.
 pub fn Stream.take_messages<T: Copy + Owned>(edit self) -> List<Message<T>> {
+  claim every message in result { @stands_by(message) }
+
   var messages = List<Message<T>>()
   if not replace(edit @has_news, false) { return messages }
   for to in 0..@peers.size {
@@ -210,6 +240,8 @@ pub fn Stream.take_messages<T: Copy + Owned>(edit self) -> List<Message<T>> {
 }
 
 fn Stream.message_for<T: Copy + Owned>(self, to: Size) -> Message<T> {
+  claim @stands_by(result)
+
   first_slot = min(@peers[to].decided, @member.decided.size)
   Message {
     from: @member.id,

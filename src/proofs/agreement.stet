@@ -53,7 +53,7 @@ pub fn members_after(size: Size, steps: [(Size, Step)]) -> List<Member<Int>> {
     proof what_soundness_means(world)
     if step is :send { sent.push((id, members[id].status())) }
     members[id] = member_after(members, sent, id, step)
-    proof statuses_last(world, members[id])
+    proof news_stays_true(world, members[id])
   }
 
   proof what_soundness_means(World { members })
@@ -126,11 +126,15 @@ pub spec fn Member.is_new<T>(self, id: Int, size: Int) -> Bool {
     and every status in @known { status.promised == 0 and status.vote is none }
 }
 
-// What a member has said stays true, whatever any member does next.
-pub proof fn statuses_last<T>(world: World<T>, member: Member<T>) {
+// What a member has said or decided stays true, whatever any member does next.
+pub proof fn news_stays_true<T>(world: World<T>, member: Member<T>) {
   require world.admits(member), member.is_later_than(world.members[member.id])
   claim every id: Int, status: Status<T> {
     if world.is_true(id, status) { world.with_member(member).is_true(id, status) }
+  }
+
+  claim every slot: Int, value: T {
+    if world.is_decided(slot, value) { world.with_member(member).is_decided(slot, value) }
   }
 
   facts_last(world, world.with_member(member))
