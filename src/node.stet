@@ -2,10 +2,10 @@
 // requests, messages and ticks, and calls `advance` after each to see what comes of it.
 import ./certifier { Verdict, WriteSet }
 import ./replica { Replica }
-import ./stream { Mesh, Stream }
+import ./stream { Mesh, Stream, Submission }
 import ./transaction { Transaction }
 
-part proofs/cluster
+part proofs/cluster, proofs/rulings
 
 const ticks_per_horizon = 10
 
@@ -28,11 +28,20 @@ pub type Node {
   pub readonly open: Map<Text, WriteSet> = Map(),  // These have run, and aren't submitted yet.
   reported_horizon: Size = 0,
   ticks: Size = 0,
+  // Where it stood at the start, and after each entry that it has read from the stream.
+  trail: ProofOnly<List<Stage>>,
 }
+  claim is_trail(@trail, @stream.order) and identical(@trail[@stream.order.size].replica, @replica)
+  claim every method except [advance] { identical(@trail, old @trail) }
   claim every method except [receive] { @stream.comes_from(old @stream, none) }
 
 pub fn Node.new(id: Size, nodes: Size) -> Node {
-  Node { replica: Replica.new(nodes), stream: Stream<Entry>(id, nodes) }
+  state = Replica.new(nodes)
+  Node {
+    replica: state,
+    stream: Stream<Entry>(id, nodes),
+    trail: proof_only([Stage { replica: state, rulings: [] }]),
+  }
 }
 
 // Runs a transaction against this node's copy, or fails with a Refusal.
@@ -82,12 +91,19 @@ pub fn Node.crash(edit self) {
 
 pub fn Node.advance(edit self) -> Output uses nothing {
   claim every message in result.messages { @stream.stands_by(message) }
+  claim (old @trail).is_prefix_of(@trail)
+    and @rulings_so_far() == (old self).rulings_so_far() + result.rulings
 
   var rulings = List<Ruling>()
-  for submission in @stream.advance() {
-    if rule(edit @replica, submission.origin, submission.entry) is some(ruling) {
-      rulings.push(ruling)
-    }
+  next = @stream.advance()
+  for at, submission in next {
+    invariant (old @trail).is_prefix_of(@trail) and is_trail(@trail, old @stream.order + next[..at])
+    invariant identical(@trail[@trail.size - 1].replica, @replica)
+    invariant @trail[@trail.size - 1].rulings == (old self).rulings_so_far() + rulings
+
+    ruling = rule(edit @replica, submission.origin, submission.entry)
+    @trail = proof_only(@trail + [@trail[@trail.size - 1].then(@replica, ruling)])
+    if ruling is some(made) { rulings.push(made) }
   }
 
   Output { rulings, messages: @stream.take_messages() }
@@ -95,6 +111,8 @@ pub fn Node.advance(edit self) -> Output uses nothing {
 
 // This is given nothing that differs from node to node.
 fn rule(edit state: Replica, origin: Size, entry: Entry) -> Ruling? {
+  claim identical(ruled(old state, origin, entry), (state, result))
+
   match entry {
     :write_set(candidate) =>
       :certified(candidate.name, origin, candidate.snapshot, state.certify(candidate))

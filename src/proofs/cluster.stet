@@ -12,14 +12,41 @@ pub type Step =
   | crash
   | advance
 
-pub type Cluster { nodes: List<Node>, sent: List<Message> = [] }
+// `rulings` has all that each node's calls of `advance` have returned.
+pub type Cluster { nodes: List<Node>, rulings: List<List<Ruling>>, sent: List<Message> = [] }
 
 spec fn Cluster.mesh(self) -> Mesh<Entry> {
   Mesh { streams: @nodes.map(node => node.stream), sent: @sent }
 }
 
+spec fn Cluster.is_sound(self) -> Bool {
+  @mesh().is_sound() and @rulings.size == @nodes.size and every id, node in @nodes {
+    identical(node.trail[0], @nodes[0].trail[0]) and @rulings[id] == node.rulings_so_far()
+  }
+}
+
 pub fn cluster_after(size: Size, steps: [(Size, Step)]) -> Cluster {
-  claim result.nodes.size == size
+  claim result.nodes.size == size and result.rulings.size == size
+
+  // Every node reaches the same rulings. Two that have read as far have the same rows and history.
+  claim every a in 0..size {
+    every b in 0..size {
+      (first, second) = (result.nodes[a], result.nodes[b])
+      (result.rulings[a].is_prefix_of(result.rulings[b])
+          or result.rulings[b].is_prefix_of(result.rulings[a]))
+        and if first.stream.order.size == second.stream.order.size {
+          identical(first.replica, second.replica) and result.rulings[a] == result.rulings[b]
+        }
+    }
+  } by {
+    stream.delivers_one_order(result.mesh(), a, b)
+    (first, second) = (result.nodes[a], result.nodes[b])
+    if first.stream.order.is_prefix_of(second.stream.order) {
+      rulings_agree(first, second)
+    } else {
+      rulings_agree(second, first)
+    }
+  }
 
   // Every node delivers the same order, though some may have got further than others.
   claim every a in 0..size {
@@ -41,10 +68,14 @@ pub fn cluster_after(size: Size, steps: [(Size, Step)]) -> Cluster {
     stream.delivers_what_was_submitted(result.mesh(), id)
   }
 
-  var cluster = Cluster { nodes: List.filled_by(size, id => Node.new(id, size)) }
+  var cluster = Cluster {
+    nodes: List.filled_by(size, id => Node.new(id, size)),
+    rulings: List.filled(size, []),
+  }
+
   proof stream.starts_sound(cluster.mesh())
   for (id, step) in steps {
-    invariant cluster.nodes.size == size and cluster.mesh().is_sound()
+    invariant cluster.nodes.size == size and cluster.is_sound()
 
     if id < size { cluster.take_step(id, step) }
   }
@@ -53,9 +84,9 @@ pub fn cluster_after(size: Size, steps: [(Size, Step)]) -> Cluster {
 }
 
 fn Cluster.take_step(edit self, id: Size, step: Step) {
-  proved require id < @nodes.size and @mesh().is_sound()
+  proved require id < @nodes.size and @is_sound()
   claim @nodes.size == old @nodes.size
-  claim @mesh().is_sound() by {
+  claim @is_sound() by {
     received = if step is :receive(message) { (old @sent).get(message) } else { none }
     stream.stays_sound((old self).mesh(), @mesh(), id, received)
   }
@@ -69,6 +100,10 @@ fn Cluster.take_step(edit self, id: Size, step: Step) {
     :receive(index) => if @sent.get(index) is some(message) { node.receive(message) }
     :tick => node.tick()
     :crash => node.crash()
-    :advance => @sent.append(node.advance().messages)
+    :advance => {
+      output = node.advance()
+      @rulings[id].append(output.rulings)
+      @sent.append(output.messages)
+    }
   }
 }
