@@ -5,7 +5,7 @@ import ./replica { Replica }
 import ./stream { Mesh, Stream, Submission }
 import ./transaction { Transaction }
 
-part proofs/cluster, proofs/rulings
+part proofs/cluster, proofs/rulings, proofs/horizons
 
 const ticks_per_horizon = 10
 
@@ -32,6 +32,13 @@ pub type Node {
   trail: ProofOnly<List<Stage>>,
 }
   claim is_trail(@trail, @stream.order) and identical(@trail[@stream.order.size].replica, @replica)
+  // A reported horizon is never above a snapshot that this node may still submit.
+  claim @reported_horizon <= @replica.certifier.commits
+  claim every _, write_set in @open { @reported_horizon <= write_set.snapshot }
+  claim every submission in @stream.submitted {
+    if submission.entry.value is :horizon(horizon) { horizon <= @reported_horizon }
+  }
+  claim keeps_horizons(@stream.submitted)
   claim every method except [advance] { identical(@trail, old @trail) }
   claim every method except [receive] { @stream.comes_from(old @stream, none) }
 
@@ -99,6 +106,7 @@ pub fn Node.advance(edit self) -> Output uses nothing {
   for at, submission in next {
     invariant (old @trail).is_prefix_of(@trail) and is_trail(@trail, old @stream.order + next[..at])
     invariant identical(@trail[@trail.size - 1].replica, @replica)
+    invariant @reported_horizon <= @replica.certifier.commits
     invariant @trail[@trail.size - 1].rulings == (old self).rulings_so_far() + rulings
 
     ruling = rule(edit @replica, submission.origin, submission.entry)

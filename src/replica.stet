@@ -8,8 +8,10 @@ pub type Replica {
   pub readonly database: Database,
   pub readonly certifier: Certifier,
   // For each node, the oldest snapshot that it has said it may still submit.
-  horizons: List<Size>,
+  pub readonly horizons: List<Size>,
 }
+  // Nothing is pruned until every node is past it.
+  claim every horizon in @horizons { @certifier.floor <= horizon }
 
 pub fn Replica.new(nodes: Size) -> Replica {
   Replica { database: Database.new(), certifier: Certifier.new(), horizons: List.filled(nodes, 0) }
@@ -30,6 +32,7 @@ pub fn Replica.begin(self, request: Transaction) -> WriteSet {
 
 pub fn Replica.certify(edit self, candidate: WriteSet) -> Verdict uses nothing {
   claim result == (old @certifier).verdict(candidate)
+  claim @horizons == old @horizons and @certifier.floor == old @certifier.floor
   claim if result is :commit {
     identical(@certifier.committed, old @certifier.committed + [candidate])
       and @database.is_after(old @database, candidate.changes)
@@ -65,13 +68,15 @@ pub fn Replica.certify(edit self, candidate: WriteSet) -> Verdict uses nothing {
 // History is pruned up to the lowest horizon. Horizons come through the stream, so every node
 // prunes the same commits at the same point in it.
 pub fn Replica.note_horizon(edit self, node: Size, horizon: Size) uses nothing {
+  claim @horizons == (old @horizons).with_item_at(node, max(horizon, (old @horizons)[node]))
+  claim @horizons.has(@certifier.floor)
   claim identical(@database, old @database)
   claim identical(@certifier.committed, old @certifier.committed)
   claim every other: WriteSet {
     if (old self).is_safe(other) { @is_safe(other) }
   }
 
-  @horizons[node] = horizon
+  @horizons[node] = max(@horizons[node], horizon)
   @certifier.prune(@horizons.min() else panic("this node has a horizon"))
 }
 

@@ -20,3 +20,12 @@ test "history is kept until every node is past it" {
   replica.note_horizon(1, 1)
   expect replica.certifier.history.is_empty()
 }
+
+test "a horizon never goes back" {
+  var replica = Replica.new(2)
+  _ = replica.certify(replica.begin(sign_up(1, "a")))
+  replica.note_horizon(0, 1)
+  replica.note_horizon(0, 0)
+  replica.note_horizon(1, 1)
+  expect replica.certifier.floor == 1
+}

@@ -20,9 +20,14 @@ spec fn Cluster.mesh(self) -> Mesh<Entry> {
 }
 
 spec fn Cluster.is_sound(self) -> Bool {
-  @mesh().is_sound() and @rulings.size == @nodes.size and every id, node in @nodes {
-    identical(node.trail[0], @nodes[0].trail[0]) and @rulings[id] == node.rulings_so_far()
-  }
+  @mesh().is_sound()
+    and (every node in @nodes {
+      node.trail[0].is_start() and node.trail[0].replica.horizons.size == @nodes.size
+    })
+    and @rulings.size == @nodes.size
+    and every id, node in @nodes {
+      identical(node.trail[0], @nodes[0].trail[0]) and @rulings[id] == node.rulings_so_far()
+    }
 }
 
 pub fn cluster_after(size: Size, steps: [(Size, Step)]) -> Cluster {
@@ -46,6 +51,15 @@ pub fn cluster_after(size: Size, steps: [(Size, Step)]) -> Cluster {
     } else {
       rulings_agree(second, first)
     }
+  }
+
+  // History is never pruned before a transaction that needs it has its verdict.
+  claim every id in 0..size {
+    every ruling in result.rulings[id] { ruling is not :certified(_, _, _, :too_old) }
+  } by {
+    horizons_are_kept(result, id)
+    node = result.nodes[id]
+    nothing_is_too_old(node.trail, node.stream.order, node.stream.order.size)
   }
 
   // Every node delivers the same order, though some may have got further than others.

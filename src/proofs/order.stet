@@ -41,3 +41,13 @@ pub spec fn is_numbered<T: Owned>(order: [Submission<T>]) -> Bool {
     submission.sequence == count_from(submission.origin, order[..at])
   }
 }
+
+pub proof fn numbers_rise<T: Owned>(order: [Submission<T>], early: Int, late: Int) {
+  require is_numbered(order), 0 <= early < late < order.size
+  require order[early].origin == order[late].origin
+  claim order[early].sequence < order[late].sequence
+
+  origin = order[late].origin
+  prove count_from(origin, order[..early + 1]) == count_from(origin, order[..early]) + 1
+  prove count_from(origin, order[..early + 1]) <= count_from(origin, order[..late])
+}

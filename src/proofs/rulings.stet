@@ -4,6 +4,12 @@ part of node
 // A node's replica after some of the stream, and all its rulings up to there.
 spec data Stage { replica: Replica, rulings: List<Ruling> }
 
+spec fn Stage.is_start(self) -> Bool {
+  @rulings.is_empty()
+    and @replica.certifier.commits == 0
+    and every horizon in @replica.horizons { horizon == 0 }
+}
+
 spec fn Stage.then(self, replica: Replica, ruling: Ruling?) -> Stage {
   Stage { replica, rulings: @rulings + if ruling is some(made) { [made] } else { [] } }
 }
