@@ -43,24 +43,25 @@ pub type Certifier {
 pub fn Certifier.new() -> Certifier { Certifier {} }
 
 // Whether nothing that has committed since the transaction began conflicts with it.
-pub spec fn Certifier.is_unopposed(self, candidate: WriteSet) -> Bool {
-  every index in candidate.snapshot..@committed.size {
-    not clash(candidate.changes, @committed[index].changes)
+pub spec fn is_unopposed(committed: [WriteSet], candidate: WriteSet) -> Bool {
+  every index in candidate.snapshot..committed.size {
+    not clash(candidate.changes, committed[index].changes)
   }
 }
 
 // Whether the winner committed after the loser began, and the two rows that are named do conflict.
-pub spec fn Certifier.is_real(self, loser: WriteSet, conflict: Conflict) -> Bool {
+pub spec fn is_real(committed: [WriteSet], loser: WriteSet, conflict: Conflict) -> Bool {
   winner = conflict.winner
-  loser.snapshot <= winner.index < @committed.size
-    and @committed[winner.index].name == winner.name
-    and rows_clash(loser.changes, conflict.row, @committed[winner.index].changes, winner.row)
+  loser.snapshot <= winner.index < committed.size
+    and committed[winner.index].name == winner.name
+    and rows_clash(loser.changes, conflict.row, committed[winner.index].changes, winner.row)
 }
 
 pub fn Certifier.verdict(self, candidate: WriteSet) -> Verdict {
   claim (result is :too_old) == (candidate.snapshot < @floor)
-  claim (result is :commit) == (candidate.snapshot >= @floor and @is_unopposed(candidate))
-  claim if result is :conflict(conflict) { @is_real(candidate, conflict) }
+  claim (result is :commit)
+    == (candidate.snapshot >= @floor and is_unopposed(@committed, candidate))
+  claim if result is :conflict(conflict) { is_real(@committed, candidate, conflict) }
 
   if candidate.snapshot < @floor { return :too_old }
   for (row, touch) in touches(candidate.changes) {

@@ -1,11 +1,12 @@
 // All the rules that one node follows. It uses no clock or network: whoever drives it passes in
 // requests, messages and ticks, and calls `advance` after each to see what comes of it.
-import ./certifier { Verdict, WriteSet }
+import ./certifier { Verdict, WriteSet, is_real, is_unopposed }
+import ./conflicts
 import ./replica { Replica }
 import ./stream { Mesh, Stream, Submission }
 import ./transaction { Transaction }
 
-part proofs/cluster, proofs/rulings, proofs/horizons
+part proofs/cluster, proofs/rulings, proofs/horizons, proofs/verdicts
 
 const ticks_per_horizon = 10
 

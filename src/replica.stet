@@ -1,7 +1,8 @@
 // The state that every node builds from the ordered stream. It depends on nothing else, so nodes
 // that have read the same entries have the same rows and history, and reach the same verdicts.
-import ./certifier { Certifier, Verdict, WriteSet }
+import ./certifier { Certifier, Verdict, WriteSet, is_unopposed }
 import ./database { Database }
+import ./rows { Row, RowId }
 import ./transaction { Transaction }
 
 pub type Replica {
@@ -12,6 +13,16 @@ pub type Replica {
 }
   // Nothing is pruned until every node is past it.
   claim every horizon in @horizons { @certifier.floor <= horizon }
+  claim every id: RowId {
+    @database.store.rows.get(id) == row_left_by(@certifier.committed, id)
+  }
+
+// A row is as the latest commit to write it left it.
+pub spec fn row_left_by(committed: [WriteSet], id: RowId) -> Row? {
+  latest = committed.last() else return none
+  if latest.changes.get(id) is some(change) { return change.row() }
+  row_left_by(committed[..committed.size - 1], id)
+}
 
 pub fn Replica.new(nodes: Size) -> Replica {
   Replica { database: Database.new(), certifier: Certifier.new(), horizons: List.filled(nodes, 0) }
@@ -21,7 +32,7 @@ pub fn Replica.new(nodes: Size) -> Replica {
 // claimed of a new write set, and to stay true whatever is certified or pruned after it began.
 pub spec fn Replica.is_safe(self, candidate: WriteSet) -> Bool {
   candidate.snapshot <= @certifier.commits
-    and if @certifier.is_unopposed(candidate) { @database.allows(candidate.changes) }
+    and if is_unopposed(@certifier.committed, candidate) { @database.allows(candidate.changes) }
 }
 
 pub fn Replica.begin(self, request: Transaction) -> WriteSet {

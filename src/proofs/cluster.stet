@@ -62,6 +62,18 @@ pub fn cluster_after(size: Size, steps: [(Size, Step)]) -> Cluster {
     nothing_is_too_old(node.trail, node.stream.order, node.stream.order.size)
   }
 
+  // Each write set gets one verdict, which is what it would get if nothing were ever pruned.
+  claim every id in 0..size {
+    node = result.nodes[id]
+    candidates = node.stream.order.filter(is_write_set)
+    are_right(result.rulings[id].filter(is_verdict), candidates)
+      and identical(node.replica.certifier.committed, winners_of(candidates))
+  } by {
+    horizons_are_kept(result, id)
+    node = result.nodes[id]
+    verdicts_are_right(node.trail, node.stream.order, node.stream.order.size)
+  }
+
   // Every node delivers the same order, though some may have got further than others.
   claim every a in 0..size {
     every b in 0..size {
