@@ -43,16 +43,28 @@ pub spec fn Database.allows(self, changes: Changes) -> Bool {
   has_no_duplicate and has_no_orphan
 }
 
+// Whether the rows that the violation names would really break a constraint.
+pub spec fn Database.would_break(self, changes: Changes, violation: Violation) -> Bool {
+  match violation {
+    :duplicate(value, row, holder) => row != holder
+      and @would_hold(changes, row, :unique(value))
+      and @would_hold(changes, holder, :unique(value))
+    :missing_parent(child, parent) | :has_child(parent, child) =>
+      @would_hold(changes, child, :reference(parent)) and not @would_have(changes, parent)
+  }
+}
+
 // Finds a constraint that the changes would break. They're judged as a whole, so a transaction may
 // swap two unique values, or insert a child before its parent.
 pub fn Database.violation(self, changes: Changes) -> Violation? {
   claim (result is none) == @allows(changes)
+  claim if result is some(violation) { @would_break(changes, violation) }
 
   @duplicate(changes) else @missing_parent(changes) else @abandoned_child(changes)
 }
 
 fn Database.duplicate(self, changes: Changes) -> Violation? {
-  claim if result is not none { not @allows(changes) }
+  claim if result is some(violation) { @would_break(changes, violation) and not @allows(changes) }
   claim if result is none {
     every a: RowId, b: RowId, value: UniqueValue {
       if changes.has(a)
@@ -85,7 +97,7 @@ fn Database.duplicate(self, changes: Changes) -> Violation? {
 }
 
 fn Database.missing_parent(self, changes: Changes) -> Violation? {
-  claim if result is not none { not @allows(changes) }
+  claim if result is some(violation) { @would_break(changes, violation) and not @allows(changes) }
   claim if result is none {
     every child: RowId, parent: RowId {
       if changes.has(child) and @would_hold(changes, child, :reference(parent)) {
@@ -103,7 +115,7 @@ fn Database.missing_parent(self, changes: Changes) -> Violation? {
 }
 
 fn Database.abandoned_child(self, changes: Changes) -> Violation? {
-  claim if result is not none { not @allows(changes) }
+  claim if result is some(violation) { @would_break(changes, violation) and not @allows(changes) }
   claim if result is none {
     every child: RowId, parent: RowId {
       if not changes.has(child) and holds(@store.rows, child, :reference(parent)) {

@@ -4,7 +4,7 @@ import ./certifier { Verdict, WriteSet, is_real, is_unopposed }
 import ./conflicts
 import ./replica { Replica }
 import ./stream { Mesh, Stream, Submission }
-import ./transaction { Transaction }
+import ./transaction { Transaction, are_made_by, is_deserved }
 
 part proofs/cluster, proofs/rulings, proofs/horizons, proofs/verdicts
 
@@ -40,6 +40,13 @@ pub type Node {
     if submission.entry.value is :horizon(horizon) { horizon <= @reported_horizon }
   }
   claim keeps_horizons(@stream.submitted)
+  // A write set only gets into the stream by being begun and then submitted.
+  claim every method except [begin, submit, crash] { identical(@open, old @open) }
+  claim every method except [submit] {
+    every at in old @stream.submitted.size..@stream.submitted.size {
+      not is_write_set(@stream.submitted[at])
+    }
+  }
   claim every method except [advance] { identical(@trail, old @trail) }
   claim every method except [receive] { @stream.comes_from(old @stream, none) }
 
@@ -55,12 +62,36 @@ pub fn Node.new(id: Size, nodes: Size) -> Node {
 // Runs a transaction against this node's copy, or fails with a Refusal.
 pub fn Node.begin(edit self, request: Transaction) {
   require not @open.has(request.name)
+  claim if succeeds {
+    @open.get(request.name) is some(write_set)
+      and write_set.name == request.name
+      and write_set.snapshot == @replica.certifier.commits
+      and are_made_by(write_set.changes, request.statements, @replica.database)
+  }
+
+  claim if fails refusal {
+    is_deserved(refusal, request.statements, @replica.database) and identical(self, old self)
+  }
+
+  claim every other: Text {
+    other == request.name or identical(@open.get(other), (old @open).get(other))
+  }
 
   @open[request.name] = @replica.begin(request)
 }
 
 // Asks to commit an open transaction. Returns false if it was refused, or lost in a crash.
 pub fn Node.submit(edit self, name: Str) -> Bool {
+  claim result == (old @open).has(name) and not @open.has(name)
+  claim every other: Text {
+    other == name or identical(@open.get(other), (old @open).get(other))
+  }
+
+  claim @stream.submitted.size == old @stream.submitted.size + Int(result)
+  claim if (old @open).get(name) is some(write_set) {
+    identical(@stream.submitted[old @stream.submitted.size].entry.value, :write_set(write_set))
+  }
+
   write_set = @open.swap_remove(name) else return false
   @stream.submit(:write_set(write_set))
   true
@@ -93,6 +124,8 @@ fn Node.horizon(self) -> Size {
 
 // Loses what's only in memory. The replica, and all that was submitted, count as saved.
 pub fn Node.crash(edit self) {
+  claim @open.is_empty()
+
   @open.clear()
   @stream.restart()
 }

@@ -1,0 +1,87 @@
+// What statements mean, for the claims on Transaction.run. None of it shares the code's helpers.
+part of transaction
+
+// The row after these assignments, or none if a number would overflow. The parser only makes
+// assignments that suit their columns, and the code panics at any other.
+spec fn assigned(row: [Cell], assignments: [Assignment]) -> Row? {
+  last = assignments.last() else return row
+  before = try assigned(row, assignments[..assignments.size - 1])
+  match last {
+    :set(column, cell) if column < before.size => before.with_item_at(column, cell)
+    :add(column, amount) if before.get(column) is some(:number(number)) => if Int.min_value()
+        <= number + amount
+        <= Int.max_value() {
+      before.with_item_at(column, :number(number + amount))
+    } else {
+      none
+    }
+    else => before
+  }
+}
+
+proof fn overflow_is_final(row: [Cell], assignments: [Assignment], done: Int) {
+  require 0 <= done <= assignments.size, assigned(row, assignments[..done]) is none
+  claim assigned(row, assignments) is none
+
+  if done < assignments.size {
+    overflow_is_final(row, assignments[..assignments.size - 1], done)
+  }
+}
+
+spec fn Statement.applied_to(self, before: Row?) -> Row? {
+  match @action {
+    :insert(row) => row
+    :update(assignments) => assigned(try before, assignments)
+    :delete => none
+  }
+}
+
+// Why the statement can't be done, if it can't.
+spec fn Statement.obstacle(self, before: Row?) -> Refusal? {
+  match @action {
+    :insert(_) if before is not none => :row_exists(@row)
+    :update(_) | :delete if before is none => :no_such_row(@row)
+    :update(_) if @applied_to(before) is none => :overflow(@row)
+    else => none
+  }
+}
+
+// A row as a transaction sees it after these statements.
+spec fn seen_after(statements: [Statement], database: Database, id: RowId) -> Row? {
+  last = statements.last() else return database.store.rows.get(id)
+  before = seen_after(statements[..statements.size - 1], database, id)
+  if last.row == id { last.applied_to(before) } else { before }
+}
+
+spec fn obstacle_at(statements: [Statement], database: Database, at: Int) -> Refusal? {
+  statement = try statements.get(at)
+  statement.obstacle(seen_after(statements[..at], database, statement.row))
+}
+
+spec fn can_be_done(statements: [Statement], database: Database) -> Bool {
+  every at in 0..statements.size { obstacle_at(statements, database, at) is none }
+}
+
+// Every statement can be done, and the changes are to just the rows that they name, as they leave
+// them.
+pub spec fn are_made_by(changes: Changes, statements: [Statement], database: Database) -> Bool {
+  can_be_done(statements, database) and every id: RowId {
+    changes.has(id) == statements.any(statement => statement.row == id)
+      and seen_after(statements, database, id)
+        == if changes.get(id) is some(change) { change.row() } else { database.store.rows.get(id) }
+  }
+}
+
+// The refusal is for the first statement that can't be done, or else for rows that would really
+// break a constraint once they all were.
+pub spec fn is_deserved(refusal: Refusal, statements: [Statement], database: Database) -> Bool {
+  if refusal is :breaks(violation) {
+    any changes: Changes {
+      are_made_by(changes, statements, database) and database.would_break(changes, violation)
+    }
+  } else {
+    any at in 0..statements.size {
+      can_be_done(statements[..at], database) and obstacle_at(statements, database, at) == refusal
+    }
+  }
+}
