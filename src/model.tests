@@ -1,12 +1,12 @@
 // Replays whole runs on a plain model of the spec. The model keeps every committed state, has no
 // index, never prunes, and calls none of the nodes' code. From a run it takes only the agreed
-// order, and how many commits each transaction saw.
+// order, and when each node reached each verdict. It works out the rest from the scenario.
 import random
 import ./audit
 import ./network { Settings }
 import ./rows { Cell, Row, RowId }
 import ./scenario { Scenario }
-import ./simulation { Outcome }
+import ./simulation { Outcome, Record }
 import ./transaction { Statement }
 import ./workload { Shape }
 
@@ -65,18 +65,96 @@ fn after(take state: State, effect: Effect) -> State {
   state
 }
 
-fn expect_model_agrees(plan: Scenario, outcome: Outcome) {
-  var requests = Map<Text, List<Statement>>()
-  var states: List<State> = [Map()]
-  var commits = List<Effect>()
-  for step in plan.steps {
-    if step.activity is :run(_, request) { requests[request.name] = request.statements }
+// A time, and a place among the things that happen then. Lines go in the order that they're
+// written.
+type Instant = (Int, Int)
+
+data Span { start: Instant, end: Instant }
+data Request { node: Size, span: Span, statements: List<Statement> }
+data Fault { nodes: List<Size>, span: Span }
+
+data Timetable {
+  nodes: Size,
+  requests: Map<Text, Request> = Map(),
+  crashes: List<Fault> = [],
+  partitions: List<Fault> = [],
+}
+
+fn timetable_of(plan: Scenario) -> Timetable {
+  var timetable = Timetable { nodes: plan.nodes }
+  for line, step in plan.steps {
+    span = Span { start: (step.start, 2 * line), end: (step.start + step.duration, 2 * line + 1) }
+    match step.activity {
+      :run(node, request) => timetable.requests[request.name] = Request {
+        node,
+        span,
+        statements: request.statements,
+      }
+      :crash(nodes) => timetable.crashes.push(Fault { nodes, span })
+      :isolate(nodes) => timetable.partitions.push(Fault { nodes, span })
+    }
   }
 
+  timetable
+}
+
+fn Span.covers(self, from: Instant, to: Instant) -> Bool { @start < from and to < @end }
+
+fn Timetable.is_down(self, node: Size, from: Instant, to: Instant) -> Bool {
+  @crashes.any(crash => crash.nodes.has(node) and crash.span.covers(from, to))
+}
+
+// When its node first crashes while the transaction is open.
+fn Timetable.interruption(self, request: Request) -> Instant? {
+  @crashes
+    .filter(crash => crash.nodes.has(request.node))
+    .map(crash => crash.span.start)
+    .filter(start => request.span.covers(start, start))
+    .min()
+}
+
+// Messages arrive after the lines for their time. A lone node needs none, and rules as it submits.
+fn Timetable.instant_of(self, name: Str, verdict: Record) -> Instant {
+  if @nodes == 1 { @requests[name].span.end } else { (verdict.time, Int.max_value()) }
+}
+
+// How many commits the transaction's node had applied when it began.
+fn Timetable.snapshot(self, request: Request, outcome: Outcome) -> Int {
+  outcome.records.count(record => {
+    record.event is :ruled(judge, :certified(name, _, _, :commit))
+      and judge == request.node
+      and @instant_of(name, record) < request.span.start
+  })
+}
+
+// Whether most of the nodes could have heard of the transaction by this instant.
+fn Timetable.could_have_majority(self, request: Request, by: Instant) -> Bool {
+  submitted = request.span.end
+  in_reach = List.filled_by(@nodes, id => id).count(id => {
+    not @is_down(id, submitted, by) and not @partitions.any(cut => {
+      cut.span.covers(submitted, by) and cut.nodes.has(id) != cut.nodes.has(request.node)
+    })
+  })
+
+  submitted <= by and in_reach * 2 > @nodes
+}
+
+// Checks each verdict, and returns the state after each commit.
+fn expect_right_verdicts(timetable: Timetable, outcome: Outcome) -> List<State> {
+  var states: List<State> = [Map()]
+  var commits = List<Effect>()
   for record in outcome.records {
-    :ruled(0, :certified(name, _, snapshot, verdict)) = record.event else continue
+    :ruled(judge, :certified(name, origin, reported, verdict)) = record.event else continue
+    request = timetable.requests[name]
+    instant = timetable.instant_of(name, record)
+    expect timetable.could_have_majority(request, instant)
+    expect not timetable.is_down(judge, instant, instant)
+    if judge != 0 { continue }
+
+    snapshot = timetable.snapshot(request, outcome)
+    expect (origin, reported) == (request.node, snapshot)
     effect =
-      effect_of(name, requests[name], states[snapshot]) else panic("it should've been refused")
+      effect_of(name, request.statements, states[snapshot]) else panic("it should've been refused")
     concurrent = commits[snapshot..]
     expect (verdict is :commit) == not concurrent.any(other => in_conflict(effect, other))
     if verdict is :conflict(conflict) {
@@ -92,13 +170,51 @@ fn expect_model_agrees(plan: Scenario, outcome: Outcome) {
     }
   }
 
+  states
+}
+
+type Ending = lost(node: Size, time: Int) | refused(node: Size, time: Int) | certified
+
+fn expected_ending(timetable: Timetable, name: Str, seen: State) -> Ending {
+  request = timetable.requests[name]
+  start = request.span.start
+  if timetable.is_down(request.node, start, start) { return :lost(request.node, start.0) }
+  if effect_of(name, request.statements, seen) is none { return :refused(request.node, start.0) }
+  if timetable.interruption(request) is some(crash) { return :lost(request.node, crash.0) }
+  :certified
+}
+
+fn endings_of(outcome: Outcome) -> Map<Text, List<Ending>> {
+  var endings = Map<Text, List<Ending>>()
+  for record in outcome.records {
+    match record.event {
+      :lost(node, name) => endings.get_or_insert(name, []).push(:lost(node, record.time))
+      :refused(node, name, _, _) =>
+        endings.get_or_insert(name, []).push(:refused(node, record.time))
+      :ruled(0, :certified(name, _, _, _)) => endings.get_or_insert(name, []).push(:certified)
+      else => {}
+    }
+  }
+
+  endings
+}
+
+fn expect_model_agrees(plan: Scenario, outcome: Outcome) {
+  timetable = timetable_of(plan)
+  states = expect_right_verdicts(timetable, outcome)
+  endings = endings_of(outcome)
+  for name, request in timetable.requests {
+    seen = states[timetable.snapshot(request, outcome)]
+    expect endings.get(name) == [expected_ending(timetable, name, seen)]
+  }
+
   for record in outcome.records {
     :refused(_, name, snapshot, _) = record.event else continue
-    expect effect_of(name, requests[name], states[snapshot]) is none
+    expect snapshot == timetable.snapshot(timetable.requests[name], outcome)
   }
 
   for node in outcome.nodes {
-    expect node.replica.database.store.rows == states[commits.size]
+    expect node.replica.database.store.rows == states[states.size - 1]
     expect node.replica.certifier.history.is_empty()
   }
 }
@@ -159,4 +275,15 @@ test "a crowded table matches the model" (seed: Int, nodes: Nodes, weather: Weat
   }
 
   expect_correct_run(script, weather.settings(seed))
+}
+
+test "a crash loses just what it overlaps, even when they share a millisecond" {
+  nodes = each(1, 3)
+  crash = "at {each(9..=13)} crash n1 for {each(0..=2)}"
+  request = "at 10 run a on n1 for {each(0, 2)}: {each("insert", "delete")} t/1"
+  lines = if each(true, false) { [crash, request] } else { [request, crash] }
+  expect_correct_run(
+    "nodes {nodes}\ntable t\n{lines.join("\n")}\nat 12 run b on n1: insert t/1",
+    Weather.calm.settings(1),
+  )
 }
