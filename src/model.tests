@@ -287,3 +287,21 @@ test "a crash loses just what it overlaps, even when they share a millisecond" {
     Weather.calm.settings(1),
   )
 }
+
+// The first leader and a bare majority vote on `a`, while the rest campaign on their own for `b`.
+// Some of the voters then go silent, at each millisecond of that vote. The new leader hears of `a`
+// only as a vote, and mustn't put `b` in its place.
+test "a change of leader in the middle of a vote matches the model" {
+  (nodes, minority, silent) =
+    each((3, "n3", "n1"), (3, "n3", "n2"), (5, "n4 n5", "n1 n2"), (5, "n4 n5", "n2 n3"))
+  switch = 100 + each(0..=6)
+  script = """
+    nodes {nodes}
+    table t code:unique
+    at 0 isolate {minority} for {switch}
+    at 0 run b on n{nodes}: insert t/2 code=x
+    at 100 run a on n1: insert t/1 code=x
+    at {switch} {each("crash", "isolate")} {silent} for 400
+    """
+  expect_correct_run(script, Weather.calm.settings(each(1..=3)))
+}

@@ -1,3 +1,5 @@
+import random
+
 // Three nodes, with every message that they've sent and every entry that they've delivered.
 type Group {
   streams: List<Stream<Int>> = List.filled_by(3, id => Stream<Int>(id, 3)),
@@ -74,9 +76,64 @@ test "whatever the network does, each entry is delivered once, in one order" (mo
     }
   }
 
-  group.run([0, 1, 2], 20)
-  order = group.entries[0]
-  expect group.entries == [order, order, order]
+  group.settle(submitted)
+}
+
+// Mends the network, and expects each node to deliver every entry once, in one order.
+fn Group.settle(edit self, submitted: [List<Int>]) {
+  @run([0, 1, 2], 20)
+  order = @entries[0]
+  expect @entries == [order, order, order]
   expect order.size == submitted.sum(own => own.size)
   for own in submitted { expect order.filter(entry => own.has(entry)) == own }
+}
+
+// Hands over the latest message from one node to another, if there is one.
+fn Group.pass(edit self, from: Size, to: Size) {
+  latest = @sent.find_last_where(message => message.from == from and message.to == to) else return
+  @deliver(latest)
+}
+
+// Whether the open slot has a vote from an earlier ballot that this node would have to take over.
+fn Group.has_inherited_vote(self, id: Size) -> Bool {
+  member = @streams[id].member
+  member.leader() == id and @streams.any(other => {
+    other.member.status().vote is some(vote)
+      and vote.slot == member.decided.size
+      and vote.ballot < member.status().promised
+  })
+}
+
+// Generated moves seldom overlap a campaign with a vote. These are weighted so that they do, and
+// each run counts how often.
+test "entries get through leaders that keep changing in the middle of a vote" {
+  var rng = random.new(each(0..100)), group = Group {}, submitted: List<List<Int>> = [[], [], []]
+  var takeovers = 0
+  for entry in 0..300 {
+    id = rng.below(3)
+    match rng.below(12) {
+      0..=1 => {
+        submitted[id].push(entry)
+        group.streams[id].submit(entry)
+        group.flush(id)
+      }
+      2..=3 => {
+        ballot = group.streams[id].member.status().promised
+        while group.streams[id].is_waiting()
+            and group.streams[id].member.status().promised == ballot {
+          group.run([id], 1)
+        }
+
+        if group.streams[id].member.status().promised > ballot and group.has_inherited_vote(id) {
+          takeovers += 1
+        }
+      }
+      4 => group.streams[id].restart()
+      5 => if not group.sent.is_empty() { group.deliver(rng.below(group.sent.size)) }
+      else => group.pass(id, (id + rng.between(1, 2)) % 3)
+    }
+  }
+
+  expect takeovers > 0
+  group.settle(submitted)
 }
