@@ -84,3 +84,20 @@ test "the proof's adversary can reach a change of leader, with a vote outstandin
   ])
   expect members.map(member => member.decided.first()) == [7, none, none]
 }
+
+test "a new leader can't count on a member that has voted in a later slot" {
+  var members = three()
+  for value in [7, 8] {
+    members[0].propose(value)
+    tell(edit members, 0, 1)
+    tell(edit members, 1, 0)
+  }
+
+  members[2].campaign()
+  tell(edit members, 2, 1)
+  tell(edit members, 1, 2)
+  expect not members[2].can_propose()
+
+  members[2].learn(0, members[1].decided)
+  expect members[2].can_propose()
+}

@@ -137,3 +137,13 @@ test "entries get through leaders that keep changing in the middle of a vote" {
   expect takeovers > 0
   group.settle(submitted)
 }
+
+test "a submission that's repeated, or ahead of its turn, is left out" {
+  offered = [(0, 1), (0, 0), (1, 2), (0, 0), (0, 2), (0, 1), (1, 3)].map(((origin, sequence)) => {
+    Submission { origin, sequence, entry: Frozen.of(0) }
+  })
+
+  var counts: List<Size> = [0, 3]
+  expect in_sequence(edit counts, offered) == [offered[1], offered[5], offered[6]]
+  expect counts == [2, 4]
+}
