@@ -140,6 +140,8 @@ pub fn Stream.advance<T: Copy + Owned>(edit self) -> List<Submission<T>> {
   var ready = List<Submission<T>>()
   loop {
     invariant identical(@order, old @order + ready) and identical(@submitted, old @submitted)
+
+    // Each pass is made of Paxos steps, so any number of passes keeps the cluster sound.
     invariant @comes_from(old self, none)
 
     before = (@member.status().progress(), @delivered_slots)
@@ -157,11 +159,7 @@ fn Stream.deliver<T: Copy + Owned>(edit self, edit ready: List<Submission<T>>) {
   claim @delivered_slots == @member.decided.size
 
   for slot in @delivered_slots..@member.decided.size {
-    invariant @delivered.size == old @delivered.size
-    invariant identical(@order, order_of(@delivered.size, @member.decided[..slot]))
     invariant every origin, count in @delivered { count == count_from(origin, @order) }
-    invariant (old ready).is_prefix_of(ready)
-      and identical(@order, old @order + ready[old ready.size..])
 
     prove @delivered == counts_in(@delivered.size, @order)
     next = in_sequence(edit @delivered, @member.decided[slot])
@@ -171,8 +169,6 @@ fn Stream.deliver<T: Copy + Owned>(edit self, edit ready: List<Submission<T>>) {
 
   @delivered_slots = @member.decided.size
   while @outbox.first() is some(oldest) and oldest.sequence < @delivered[@member.id] {
-    invariant @outbox.size <= @submitted.size
-      and @submitted.size - @outbox.size <= count_from(@member.id, @order)
     invariant every at, submission in @outbox.items() {
       identical(submission, @submitted[@submitted.size - @outbox.size + at])
     }
@@ -205,9 +201,7 @@ fn in_sequence<T: Copy + Owned>(
   claim every origin, count in counts { count == (old counts)[origin] + count_from(origin, result) }
 
   var kept = List<Submission<T>>()
-  for at, submission in offered {
-    invariant identical(kept, next_in(old counts, offered[..at]))
-    invariant counts.size == old counts.size
+  for submission in offered {
     invariant every origin, count in counts {
       count == (old counts)[origin] + count_from(origin, kept)
     }

@@ -49,8 +49,6 @@ fn Statement.change(self, take before: Row?) -> Change {
 
         prove if assigned(start, assignments[..at + 1]) is none {
           assigned(start, assignments) is none
-        } by {
-          overflow_is_final(start, assignments, at + 1)
         }
 
         assignment.apply(@row, edit row)

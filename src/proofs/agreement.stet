@@ -37,7 +37,6 @@ pub fn members_after(size: Size, steps: [(Size, Step)]) -> List<Member<Int>> {
 
   var members = List.filled_by(size, id => Member<Int>(id, size))
   var sent = List<(Size, Status<Int>)>()
-  proof starts_sound(World { members })
   for (id, step) in steps {
     // The proof is an induction on the steps, and this is what it carries from one to the next.
     invariant members.size == size and World { members }.is_sound()
@@ -49,11 +48,8 @@ pub fn members_after(size: Size, steps: [(Size, Step)]) -> List<Member<Int>> {
     invariant every voter in 0..size { members[voter].votes.is_empty() or takes_part(steps, voter) }
 
     if id >= size { continue }
-    spec world = World { members }
-    proof what_soundness_means(world)
     if step is :send { sent.push((id, members[id].status())) }
     members[id] = member_after(members, sent, id, step)
-    proof news_stays_true(world, members[id])
   }
 
   proof what_soundness_means(World { members })
@@ -88,10 +84,8 @@ fn member_after(
   claim result.proposals
     == members[id].proposals + if step is :propose(value) { [value] } else { [] }
 
-  proof what_soundness_means(world)
   var member = members[id]
   prove identical(world.with_member(member), world)
-  prove world.admits(member)
   match step {
     :send => {}
     :hear(message) => if sent.get(message) is some((from, status)) { member.hear(from, status) }
@@ -101,7 +95,6 @@ fn member_after(
     :decide => member.decide()
     :learn(teacher, first, end) => if members.get(teacher) is some(other)
         and first <= end <= other.decided.size {
-      prove world.has_decided(first, other.decided[first..end])
       member.learn(first, other.decided[first..end])
     }
     :restart => member.restart()
@@ -113,8 +106,6 @@ fn member_after(
 pub proof fn starts_sound<T>(world: World<T>) {
   require every id in 0..world.members.size { world.members[id].is_new(id, world.members.size) }
   claim world.is_sound()
-
-  unfold world.is_sound()
 }
 
 pub spec fn Member.is_new<T>(self, id: Int, size: Int) -> Bool {
@@ -136,8 +127,6 @@ pub proof fn news_stays_true<T>(world: World<T>, member: Member<T>) {
   claim every slot: Int, value: T {
     if world.is_decided(slot, value) { world.with_member(member).is_decided(slot, value) }
   }
-
-  facts_last(world, world.with_member(member))
 }
 
 // In a sound world the logs agree, and each value in them was proposed and chosen.
@@ -160,13 +149,7 @@ pub proof fn what_soundness_means<T>(world: World<T>) {
     }
   }
 
-  unfold world.is_sound()
   one_value_is_decided(world)
-  prove every vote: Vote<T> {
-    if world.is_chosen(vote) { world.was_proposed(vote.value) }
-  } by {
-    chosen_vote_is_sound(world, vote)
-  }
 }
 
 pub spec fn is_among<T: Exact>(item: T, items: [T]) -> Bool {
@@ -360,13 +343,6 @@ proof fn facts_last<T>(before: World<T>, after: World<T>) {
 
   prove every id in 0..before.members.size { after.promised(id) >= before.promised(id) }
 
-  prove every vote: Vote<T> {
-    if before.is_chosen(vote) { after.is_chosen(vote) }
-  } by {
-    unfold before.is_chosen(vote)
-    unfold after.is_chosen(vote)
-  }
-
   // A vote that has been ruled out stays ruled out.
   prove every vote: Vote<T> {
     if after.may_be_chosen(vote) { before.may_be_chosen(vote) }
@@ -394,16 +370,9 @@ proof fn knowing_is_sound<T>(world: World<T>, before: Member<T>, after: Member<T
   later = world.with_member(after)
   known_votes_are_cast(earlier, before.id)
   prove earlier.bears_out(after)
-  unfold earlier.is_sound()
   unfold later.is_sound()
   facts_last(earlier, later)
   prove every id: Int, vote: Vote<T> { later.voted(id, vote) == earlier.voted(id, vote) }
-  prove later.has_sound_votes()
-  prove every id in 0..later.members.size {
-    later.members[id].id == id and later.bears_out(later.members[id])
-  } by {
-    prove earlier.bears_out(later.members[id])
-  }
 }
 
 proof fn voting_is_sound<T>(world: World<T>, before: Member<T>, after: Member<T>, vote: Vote<T>) {
@@ -414,7 +383,6 @@ proof fn voting_is_sound<T>(world: World<T>, before: Member<T>, after: Member<T>
   earlier = world.with_member(before)
   later = world.with_member(after)
   unfold earlier.is_sound()
-  unfold later.is_sound()
   facts_last(earlier, later)
   prove every id: Int, other: Vote<T> {
     later.voted(id, other)
@@ -424,11 +392,6 @@ proof fn voting_is_sound<T>(world: World<T>, before: Member<T>, after: Member<T>
   prove later.was_proposed(vote.value)
   prove later.has_sound_votes()
   prove earlier.bears_out(before)
-  prove every id in 0..later.members.size {
-    later.members[id].id == id and later.bears_out(later.members[id])
-  } by {
-    prove earlier.bears_out(later.members[id])
-  }
 }
 
 // Any vote that a member knows of was really cast.
@@ -441,8 +404,6 @@ proof fn known_votes_are_cast<T>(world: World<T>, id: Int) {
   claim every peer in 0..world.members.size {
     if world.members[id].known[peer].vote is some(vote) { world.voted(peer, vote) }
   }
-
-  unfold world.is_sound()
 }
 
 proof fn following_is_sound<T>(world: World<T>, before: Member<T>, after: Member<T>) {
@@ -469,9 +430,7 @@ proof fn deciding_is_sound<T>(world: World<T>, before: Member<T>, after: Member<
   claim world.admits(after)
 
   earlier = world.with_member(before)
-  known_votes_are_cast(earlier, before.id)
   counted_votes_are_cast(earlier, before.id, vote)
-  prove earlier.is_decided(vote.slot, vote.value)
   knowing_is_sound(world, before, after)
 }
 
@@ -509,8 +468,6 @@ proof fn counted_votes_are_cast<T>(world: World<T>, id: Size, vote: Vote<T>) {
   }
 
   known = world.members[id].known
-  known_votes_are_cast(world, id)
-  prove world.has_no_rival(vote)
   count_by_index(
     known,
     status => status.has_vote(vote.slot, vote.ballot),
@@ -544,6 +501,8 @@ proof fn proposal_is_safe<T>(world: World<T>, id: Size, vote: Vote<T>) {
       peer => known.get(peer) is some(status) and status.backs(vote.slot, vote.ballot),
       peer => world.voted(peer, lower) or world.promised(peer) <= lower.ballot,
     )
+
+    // This is the member that's in both majorities.
     prove any peer in 0..known.size {
       known[peer].backs(vote.slot, vote.ballot) and world.voted(peer, lower)
     }
@@ -566,6 +525,8 @@ proof fn one_value_is_decided<T>(world: World<T>) {
     }
   } by {
     chosen_vote_is_sound(world, a)
+
+    // Whichever has the higher ballot is safe, so it has the other's value.
     chosen_vote_is_sound(world, b)
   }
 }
@@ -576,8 +537,6 @@ proof fn chosen_vote_is_sound<T>(world: World<T>, vote: Vote<T>) {
   claim world.was_proposed(vote.value) and world.voted(vote.ballot % world.members.size, vote)
 
   unfold world.is_chosen(vote)
-  unfold world.may_be_chosen(vote)
-  prove any id in 0..world.members.size { world.voted(id, vote) }
 }
 
 proof fn count_by_index<T: Exact>(items: [T], by_item: fn(T) -> Bool, by_index: fn(Int) -> Bool) {

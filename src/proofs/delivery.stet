@@ -77,7 +77,6 @@ pub proof fn starts_sound<T: Owned>(mesh: Mesh<T>) {
   claim mesh.is_sound()
 
   paxos.starts_sound(mesh.world())
-  unfold mesh.is_sound()
 }
 
 // One stream takes a step, in which it may receive an old message and send new ones.
@@ -134,11 +133,8 @@ pub proof fn delivers_one_order<T: Owned>(mesh: Mesh<T>, a: Size, b: Size) {
   claim mesh.streams[a].order.is_prefix_of(mesh.streams[b].order)
     or mesh.streams[b].order.is_prefix_of(mesh.streams[a].order)
 
-  unfold mesh.is_sound()
   paxos.what_soundness_means(mesh.world())
   (first, second) = (mesh.streams[a], mesh.streams[b])
-  prove identical(mesh.world().members[a], first.member)
-    and identical(mesh.world().members[b], second.member)
   first_log = first.member.decided[..first.delivered_slots]
   second_log = second.member.decided[..second.delivered_slots]
   if first_log.size <= second_log.size {
@@ -166,11 +162,9 @@ pub proof fn delivers_what_was_submitted<T: Owned>(mesh: Mesh<T>, id: Size) {
   world = mesh.world()
   paxos.what_soundness_means(world)
   member = mesh.streams[id].member
-  prove identical(world.members[id], member)
   prove every slot, batch in member.decided {
     world.is_decided(slot, batch) and every submission in batch { mesh.was_submitted(submission) }
   } by {
-    prove world.was_proposed(batch)
     prove any stream in mesh.streams { is_among(batch, stream.member.proposals) }
   }
 }

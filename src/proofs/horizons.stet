@@ -34,7 +34,6 @@ proof fn horizons_are_kept(cluster: Cluster, id: Size) {
     }
   } by {
     stream.numbers_rise(order, early, late)
-    prove cluster.mesh().was_submitted(order[early]) and cluster.mesh().was_submitted(order[late])
     own = cluster.nodes[order[late].origin].stream.submitted
     prove identical(own[order[early].sequence], order[early])
       and identical(own[order[late].sequence], order[late])
@@ -71,6 +70,8 @@ proof fn nothing_is_too_old(trail: [Stage], order: [Submission<Entry>], read: In
     nothing_is_too_old(trail, order, read - 1)
     horizons_were_read(trail, order, read - 1, order[read - 1].origin)
     prove trail[read - 1].leads_to(trail[read], order[read - 1])
+
+    // The floor is at most its node's horizon, which came earlier, and so is at most its snapshot.
     prove if order[read - 1].entry.value is :write_set(candidate) {
       trail[read - 1].replica.certifier.floor <= candidate.snapshot
     }

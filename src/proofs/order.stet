@@ -49,5 +49,4 @@ pub proof fn numbers_rise<T: Owned>(order: [Submission<T>], early: Int, late: In
 
   origin = order[late].origin
   prove count_from(origin, order[..early + 1]) == count_from(origin, order[..early]) + 1
-  prove count_from(origin, order[..early + 1]) <= count_from(origin, order[..late])
 }

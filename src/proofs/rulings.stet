@@ -51,9 +51,5 @@ proof fn rulings_grow(trail: [Stage], order: [Submission<Entry>], early: Int, la
   decreases late
   claim trail[early].rulings.is_prefix_of(trail[late].rulings)
 
-  if early < late {
-    rulings_grow(trail, order, early, late - 1)
-    prove trail[late - 1].leads_to(trail[late], order[late - 1])
-    prefix_on(trail[early].rulings, trail[late - 1].rulings, trail[late].rulings)
-  }
+  if early < late { rulings_grow(trail, order, early, late - 1) }
 }

@@ -19,15 +19,6 @@ spec fn assigned(row: [Cell], assignments: [Assignment]) -> Row? {
   }
 }
 
-proof fn overflow_is_final(row: [Cell], assignments: [Assignment], done: Int) {
-  require 0 <= done <= assignments.size, assigned(row, assignments[..done]) is none
-  claim assigned(row, assignments) is none
-
-  if done < assignments.size {
-    overflow_is_final(row, assignments[..assignments.size - 1], done)
-  }
-}
-
 spec fn Statement.applied_to(self, before: Row?) -> Row? {
   match @action {
     :insert(row) => row

@@ -60,8 +60,6 @@ proof fn verdicts_are_right(trail: [Stage], order: [Submission<Entry>], read: In
   if read > 0 {
     verdicts_are_right(trail, order, read - 1)
     nothing_is_too_old(trail, order, read)
-    prove trail[read - 1].leads_to(trail[read], order[read - 1])
-    prove identical(order[..read], order[..read - 1] + [order[read - 1]])
     step_is_right(trail[read - 1], trail[read], order[..read - 1], order[read - 1])
   }
 }
