@@ -53,33 +53,65 @@ A transaction ends in one of four ways:
 
 ## What's proved
 
-- **One order.** No two nodes decide different batches for the same place in the log, for any number
-  of nodes, however messages are lost, repeated or reordered, and whoever restarts or tries to lead.
-  This takes it that a crash keeps a node's promise, vote and log, and that no message is corrupted.
-- **The earlier one wins.** As long as the history since a transaction began hasn't been pruned, it
-  commits exactly when nothing that committed since then conflicts with it. So pruning older history
-  changes no verdict. If that history has been pruned, it never commits.
-- **An abort is explained truly.** The winner that a conflict names did commit after the loser began,
-  and the two rows that it names do conflict.
-- **All or nothing.** A commit makes exactly the submitted changes, and an abort changes nothing.
-- **Certification keeps the constraints.** If a transaction succeeded against a copy, and that copy
-  later certifies it, it leaves no duplicate unique value and no child without a parent, whatever
-  was certified or pruned in between.
+These are proved of the real node code, for any number of nodes, however messages are lost, repeated
+or reordered, and whoever crashes or tries to lead (`cluster_after`, in src/proofs/cluster.stet).
+
+- **The same verdicts.** All nodes read the same entries in the same order, and make the same
+  verdicts and prunings, though some may be behind. Two that have read as far have the same rows and
+  history.
+- **Once, and in order.** Each entry in that order was really submitted. None is there twice, or
+  without all those that its node submitted before it. Each transaction in it gets one verdict.
+- **No verdict without a majority.** Each entry is in a batch that was proposed, and that more than
+  half of the nodes voted for, in one ballot and for one place in the log.
+- **The earlier one wins.** A transaction commits exactly when nothing that committed after it began
+  conflicts with it. The winner that an abort names is such a commit, and the two rows that it names
+  do conflict.
+- **Pruning never turns a commit into an abort, or an abort into a commit.** The rule above is
+  measured against every commit ever made, and no history is pruned while a transaction needs it.
+
+These are proved of each node by itself.
+
+- **A transaction does what it says.** Its changes are just what its statements make of its node's
+  rows, each seeing the ones before it. Those changes, and the number of commits that it saw, are
+  what its node submits.
+- **A refusal is deserved.** It's for the first statement that can't be done, or else it names rows
+  that would really break a constraint.
+- **All or nothing.** A commit makes exactly the submitted changes, an abort changes nothing, and
+  nothing else changes a row.
+- **A submitted transaction isn't dropped.** Its node keeps it, through any crash, until it has read
+  it back from the stream.
+- **Certification keeps the constraints.** If a transaction succeeded against a copy, and that same
+  copy later certifies it, it leaves no duplicate unique value and no child without a parent,
+  whatever was certified or pruned in between.
+
+### Where the proofs stop
+
+- They take it that no message is corrupted or forged, and that a crash comes between two of a node's
+  steps, and keeps its votes, log, rows, history and submitted transactions.
+- They say that nothing wrong happens, and not that anything happens. A cluster that never decided
+  anything would meet the first five.
+- They cover the steps that return, and don't rule out a panic. To compare two nodes, the proof
+  repeats a step that has returned, and assumes that it returns again. `stet prove` lists that.
+- They're about nodes, and not about the simulator that drives them or the text that goes in and out.
 
 ## What's checked as it runs
 
 - Each node checks both constraints again before every commit, and would stop the program before it
-  broke one. That check is proved to be exact, so no committed state breaks either.
+  broke one. That check is proved to be exact, so no committed state breaks either. That it never
+  has to stop the program is only tested.
 - The audit checks that all nodes reached the same verdicts, pruned at the same points and have the
   same rows, that each transaction ended exactly once, and that none needed pruned history.
 
 ## What's only tested
 
-That the stream makes progress, and turns the agreed log into one delivery of each entry, and so that
-all nodes reach the same verdicts, is tested and audited but not proved. Nor is it proved that nodes
-wait long enough to prune. Reading scenarios, carrying out statements, the simulator and the wording
-of the output are only tested. Whole runs, with crashes, partitions and bad networks, are compared
-with a plain model that keeps every state and never prunes.
+- **Progress:** that a leader is replaced, that every submitted transaction gets its verdict in the
+  end, and that history is pruned in the end. Some tests change the leader in the middle of a vote,
+  at each millisecond of it, and others keep changing it at random.
+- **The simulator.** Whole runs, with crashes, partitions and bad networks, are compared with a plain
+  model that keeps every state and never prunes. It takes the agreed order and the verdicts' times
+  from the run. It works out each snapshot, each verdict, and which transactions are refused or lost,
+  and checks that no verdict comes while a majority is out of reach.
+- **Text:** reading scenarios, making workloads, and the wording and counts in the output.
 
 ## The code
 
@@ -88,9 +120,13 @@ with a plain model that keeps every state and never prunes.
 | node | All the rules that one node follows. Start here. |
 | transaction, database, store, rows | Running a transaction against a copy, and the constraints |
 | replica, certifier, conflicts | Certifying, applying and pruning |
-| stream, paxos, proofs/agreement | The majority-ordered stream |
+| stream, paxos | The majority-ordered stream |
 | simulation, network, audit | The simulated cluster |
 | main, scenario, schema, workload, report | The command |
+| proofs/cluster | The claims about all the nodes together. Start here for the proofs. |
+| proofs/agreement, order, delivery | Why Paxos gives one log, and the log one order |
+| proofs/rulings, horizons, verdicts | Why one order gives the same, right verdicts |
+| proofs/statements | What statements mean |
 
 A run is held in memory, and the log is never compacted. A million transactions on five nodes take
 about 30 seconds and 4 GB. Every node talks to every other, so messages grow with the square of the
