@@ -86,13 +86,14 @@ These are proved of each node by itself.
 
 ### Where the proofs stop
 
-- They take it that no message is corrupted or forged, and that a crash comes between two of a node's
-  steps, and keeps its votes, log, rows, history and submitted transactions.
+- They take it that no message is corrupted or forged, and that a crash comes between two of a
+  node's steps, and keeps its votes, log, rows, history and submitted transactions.
 - They say that nothing wrong happens, and not that anything happens. A cluster that never decided
   anything would meet the first five.
 - They cover the steps that return, and don't rule out a panic. To compare two nodes, the proof
   repeats a step that has returned, and assumes that it returns again. `stet prove` lists that.
-- They're about nodes, and not about the simulator that drives them or the text that goes in and out.
+- They're about nodes, and not about the simulator that drives them or the text that goes in and
+  out.
 
 ## What's checked as it runs
 
@@ -107,10 +108,10 @@ These are proved of each node by itself.
 - **Progress:** that a leader is replaced, that every submitted transaction gets its verdict in the
   end, and that history is pruned in the end. Some tests change the leader in the middle of a vote,
   at each millisecond of it, and others keep changing it at random.
-- **The simulator.** Whole runs, with crashes, partitions and bad networks, are compared with a plain
-  model that keeps every state and never prunes. It takes the agreed order and the verdicts' times
-  from the run. It works out each snapshot, each verdict, and which transactions are refused or lost,
-  and checks that no verdict comes while a majority is out of reach.
+- **The simulator.** Whole runs, with crashes, partitions and bad networks, are compared with a
+  plain model that keeps every state and never prunes. It takes the agreed order and the verdicts'
+  times from the run. It works out each snapshot, each verdict, and which transactions are refused
+  or lost, and checks that no verdict comes while a majority is out of reach.
 - **Text:** reading scenarios, making workloads, and the wording and counts in the output.
 
 ## The code

@@ -121,10 +121,12 @@ pub proof fn stays_sound<T: Owned>(
   prove every submission in after.streams[id].heard { before.was_submitted(submission) }
 }
 
-// A majority voted, in one ballot, for a batch that has this submission.
+// A batch with this submission was proposed, and a majority voted for it in one ballot.
 pub spec fn Mesh.had_majority<T: Owned>(self, submission: Submission<T>) -> Bool {
   any slot: Size, batch: Batch<T> {
-    @world().is_decided(slot, batch) and is_among(submission, batch)
+    @world().was_proposed(batch)
+      and @world().is_decided(slot, batch)
+      and is_among(submission, batch)
   }
 }
 
