@@ -52,3 +52,11 @@ test "a run ends even on the worst network, and at the latest times" {
     play(script, Settings { loss: 99, repeats: each(0, 100), max_delay: each(1, 4_294_967_295) })
   for id in 0..3 { expect outcome.verdicts(id).size == 2 }
 }
+
+test "a fault that lasts as long as it can is played to its end" {
+  // In the first a node is left behind, and in the second a transaction has no majority.
+  fault = each("isolate n1", "crash n1 n3")
+  outcome = play("at 0 {fault} for 4294967295\nat 5 run a on n2: insert users/1")
+  expect outcome.verdicts(0) is [(time, "a", true)] and 4_294_967_295 <= time < 4_294_967_495
+  expect outcome.network.sent < 10_000
+}
