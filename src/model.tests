@@ -305,3 +305,62 @@ test "a change of leader in the middle of a vote matches the model" {
     """
   expect_correct_run(script, Weather.calm.settings(each(1..=3)))
 }
+
+// The running nodes that this one can reach at this instant, if it's running itself.
+fn Timetable.in_reach(self, node: Size, at: Instant) -> List<Int> {
+  if @is_down(node, at, at) { return [] }
+  cuts = @partitions.filter(cut => cut.span.covers(at, at))
+  List.filled_by(@nodes, id => id).filter(id => {
+    not @is_down(id, at, at) and cuts.all(cut => cut.nodes.has(id) == cut.nodes.has(node))
+  })
+}
+
+fn verdicts_before(outcome: Outcome, node: Size, time: Int) -> List<Text> {
+  outcome.records.filter_map(record => match record.event {
+    :ruled(judge, :certified(name, _, _, _)) if judge == node and record.time < time => some(name)
+    else => none
+  })
+}
+
+// Nodes that can reach each other have the same verdicts, and if they're a majority, none of them
+// is still waiting for one.
+fn expect_settled(timetable: Timetable, outcome: Outcome, time: Int) {
+  certified = verdicts_before(outcome, 0, Int.max_value())
+  for node in 0..timetable.nodes {
+    group = timetable.in_reach(node, (time, -1))
+    reached = verdicts_before(outcome, node, time)
+    for other in group { expect verdicts_before(outcome, other, time) == reached }
+    if group.size * 2 <= timetable.nodes { continue }
+    for name in certified {
+      request = timetable.requests[name]
+      if request.node == node and request.span.end.0 < time { expect reached.has(name) }
+    }
+  }
+}
+
+// Lines start and end on a few of the times that a scenario can name, which are days apart.
+test "however long faults last, a run is short and no verdict is late" (seed: Int, nodes: Nodes) {
+  (eras, era) = (6, 700_000_000)
+  var rng = random.new(seed), script = "nodes {nodes}\ntable t\n"
+  for number in 0..6 {
+    start = rng.below(eras) * era + rng.below(5)
+    script.add("at {start} run t{number} on n{rng.between(1, nodes)}: insert t/{number}\n")
+  }
+
+  faults = 3
+  for _ in 0..faults {
+    (start, kind) = (rng.below(eras), if rng.chance(0.5) { "crash" } else { "isolate" })
+    victims = "n{rng.between(1, nodes)} n{rng.between(1, nodes)}"
+    length = rng.between(1, eras - start) * era
+    script.add("at {start * era + rng.below(5)} {kind} {victims} for {length}\n")
+  }
+
+  plan = scenario.parse(script)
+  outcome = simulation.run(plan, Weather.calm.settings(seed))
+  expect audit.find_breach(plan, outcome) is none
+  expect_model_agrees(plan, outcome)
+  for at in 0..=eras { expect_settled(timetable_of(plan), outcome, at * era + 5000) }
+
+  // An era has room for 350 million rounds of messages.
+  expect outcome.network.sent < faults * 3000 * nodes * nodes
+}
