@@ -32,6 +32,9 @@
 - A crash keeps a node's votes, log, rows, history and submitted transactions.
 - Every crash and partition ends, and a run goes on until every node has every verdict. So `--loss`
   stops at 99.
+- Nodes stop sending while there's nothing to do. Those that a fault leaves stuck keep trying for
+  1,000 times `--delay`, and then wait for something to change. The count of messages has just those
+  that were sent.
 - A line without `for` lasts 0 ms. Lines with the same time happen in the order that they're written.
   Times and delays go up to 4,294,967,295 ms.
 - A verdict is printed at the time that the first node reaches it, unless `--each-node` is given.

@@ -35,9 +35,13 @@ pub fn Network.delays(edit self) -> List<Int> {
   List.filled_by(copies, _ => @rng.between(1, @settings.max_delay))
 }
 
+pub fn Network.connects(self, a: Size, b: Size) -> Bool {
+  @islands.all(island => island.has(a) == island.has(b))
+}
+
 // Whether a copy that's due now gets through.
 pub fn Network.delivers(edit self, from: Size, to: Size) -> Bool {
-  is_lost = @islands.any(island => island.has(from) != island.has(to)) or @happens(@settings.loss)
+  is_lost = not @connects(from, to) or @happens(@settings.loss)
   if is_lost { @lost += 1 }
   not is_lost
 }

@@ -4,6 +4,9 @@ import ./node { Message, Node, Ruling }
 import ./scenario { Activity, Scenario }
 import ./transaction { Refusal, Transaction }
 
+// How long nodes that a fault has left stuck go on resending and campaigning.
+const ticks_per_fault = 1000
+
 pub data Outcome { records: List<Record>, nodes: List<Node>, network: Network }
 pub data Record { time: Int, event: Event }
 
@@ -31,6 +34,7 @@ type Cluster {
   agenda: Heap<Scheduled> = Heap(),
   scheduled: Size = 0,
   is_tick_due: Bool = false,
+  ticks_since_fault: Size = 0,  // Since a crash or a partition last began or ended.
   records: List<Record> = [],
 }
 
@@ -73,6 +77,7 @@ fn Cluster.record(edit self, take event: Event) { @records.push(Record { time: @
 fn Cluster.is_up(self, id: Size) -> Bool { @outages[id] == 0 }
 
 fn Cluster.start(edit self, activity: Activity) {
+  if activity is not :run(_, _) { @ticks_since_fault = 0 }
   match activity {
     :run(id, request) => @begin(id, request)
     :crash(ids) => for id in ids {
@@ -87,6 +92,7 @@ fn Cluster.start(edit self, activity: Activity) {
 }
 
 fn Cluster.finish(edit self, activity: Activity) {
+  if activity is not :run(_, _) { @ticks_since_fault = 0 }
   match activity {
     :run(id, request) => if @nodes[id].submit(request.name) { @advance(id) }
     :crash(ids) => for id in ids {
@@ -98,6 +104,7 @@ fn Cluster.finish(edit self, activity: Activity) {
     :isolate(ids) => {
       @network.rejoin(ids)
       @record(:rejoined(ids))
+      @wind_clock()
     }
   }
 }
@@ -122,19 +129,31 @@ fn Cluster.arrive(edit self, take message: Message) {
   @advance(to)
 }
 
-// The clock stops ticking while the running nodes are idle and level, so a lull costs nothing.
+// The clock stops while there's nothing to do, or only what a fault has long kept from being done.
+// So a lull costs nothing, and an outage costs the same however long it lasts.
 fn Cluster.tick(edit self) {
   @is_tick_due = false
   running = List.filled_by(@nodes.size, id => id).filter(id => @is_up(id))
-  is_quiet = running.all(id => {
-    @nodes[id].is_idle() and @nodes[id].decided_slots() == @nodes[running[0]].decided_slots()
-  })
+  if @are_idle(running) and @are_level(running) { return }
+  if @ticks_since_fault >= ticks_per_fault and running.all(id => @is_stuck(id, running)) { return }
 
-  if is_quiet { return }
+  @ticks_since_fault += 1
   for id in running {
     @nodes[id].tick()
     @advance(id)
   }
+}
+
+fn Cluster.are_idle(self, ids: [Int]) -> Bool { ids.all(id => @nodes[id].is_idle()) }
+
+fn Cluster.are_level(self, ids: [Int]) -> Bool {
+  ids.all(id => @nodes[id].decided_slots() == @nodes[ids[0]].decided_slots())
+}
+
+// Whether the nodes that this one can reach have done all that they can without the others.
+fn Cluster.is_stuck(self, id: Size, running: [Int]) -> Bool {
+  group = running.filter(other => @network.connects(id, other))
+  @are_level(group) and (@are_idle(group) or group.size * 2 <= @nodes.size)
 }
 
 fn Cluster.advance(edit self, id: Size) {
@@ -144,5 +163,9 @@ fn Cluster.advance(edit self, id: Size) {
     for delay in @network.delays() { @schedule(@now + delay, :arrive(message)) }
   }
 
+  @wind_clock()
+}
+
+fn Cluster.wind_clock(edit self) {
   if not replace(edit @is_tick_due, true) { @schedule(@now + @network.settings.max_delay, :tick) }
 }
