@@ -4,6 +4,7 @@
 import random
 import ./audit
 import ./network { Settings }
+import ./node { Ruling }
 import ./rows { Cell, Row, RowId }
 import ./scenario { Scenario }
 import ./simulation { Outcome, Record }
@@ -315,34 +316,37 @@ fn Timetable.in_reach(self, node: Size, at: Instant) -> List<Int> {
   })
 }
 
-fn verdicts_before(outcome: Outcome, node: Size, time: Int) -> List<Text> {
+fn rulings_before(outcome: Outcome, node: Size, time: Int) -> List<Ruling> {
   outcome.records.filter_map(record => match record.event {
-    :ruled(judge, :certified(name, _, _, _)) if judge == node and record.time < time => some(name)
+    :ruled(judge, ruling) if judge == node and record.time < time => some(ruling)
     else => none
   })
 }
 
-// Nodes that can reach each other have the same verdicts, and if they're a majority, none of them
-// is still waiting for one.
+// Nodes that can reach each other have the same verdicts and prunings, and if they're a majority,
+// none of them is still waiting for a verdict.
 fn expect_settled(timetable: Timetable, outcome: Outcome, time: Int) {
-  certified = verdicts_before(outcome, 0, Int.max_value())
   for node in 0..timetable.nodes {
     group = timetable.in_reach(node, (time, -1))
-    reached = verdicts_before(outcome, node, time)
-    for other in group { expect verdicts_before(outcome, other, time) == reached }
+    reached = rulings_before(outcome, node, time)
+    for other in group { expect rulings_before(outcome, other, time) == reached }
     if group.size * 2 <= timetable.nodes { continue }
-    for name in certified {
-      request = timetable.requests[name]
-      if request.node == node and request.span.end.0 < time { expect reached.has(name) }
+    for ruling in audit.rulings_by(outcome, node)[reached.size..] {
+      :certified(name, origin, _, _) = ruling else continue
+      expect origin != node or timetable.requests[name].span.end.0 >= time
     }
   }
 }
 
 // Lines start and end on a few of the times that a scenario can name, which are days apart.
-test "however long faults last, a run is short and no verdict is late" (seed: Int, nodes: Nodes) {
+test "long faults cost little and make no verdict late" (
+  seed: Int,
+  nodes: Nodes,
+  weather: Weather,
+) {
   (eras, era) = (6, 700_000_000)
   var rng = random.new(seed), script = "nodes {nodes}\ntable t\n"
-  for number in 0..6 {
+  for number in 0..12 {
     start = rng.below(eras) * era + rng.below(5)
     script.add("at {start} run t{number} on n{rng.between(1, nodes)}: insert t/{number}\n")
   }
@@ -356,11 +360,13 @@ test "however long faults last, a run is short and no verdict is late" (seed: In
   }
 
   plan = scenario.parse(script)
-  outcome = simulation.run(plan, Weather.calm.settings(seed))
+  outcome = simulation.run(plan, weather.settings(seed))
   expect audit.find_breach(plan, outcome) is none
   expect_model_agrees(plan, outcome)
-  for at in 0..=eras { expect_settled(timetable_of(plan), outcome, at * era + 5000) }
+  for at in 0..=eras {
+    expect_settled(timetable_of(plan), outcome, at * era + 2500 * weather.max_delay)
+  }
 
-  // An era has room for 350 million rounds of messages.
+  // An era has room for at least 35 million rounds of messages.
   expect outcome.network.sent < faults * 3000 * nodes * nodes
 }
