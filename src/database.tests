@@ -35,3 +35,9 @@ test "a parent can only be deleted if its children are deleted or moved" {
   expect violation_of([delete(user(1)), delete(order(1))]) is none
   expect violation_of([delete(user(1)), put_order(1, 2)]) is none
 }
+
+test "a row that's only rewritten isn't blamed for what another row's change broke" {
+  expect violation_of([put_user(2, "a"), put_user(1, "a")])
+    == :duplicate(email("a"), user(2), user(1))
+  expect violation_of([put_order(1, 1), delete(user(1))]) == :has_child(user(1), order(1))
+}
