@@ -43,15 +43,23 @@ pub spec fn Database.allows(self, changes: Changes) -> Bool {
   has_no_duplicate and has_no_orphan
 }
 
-// Whether the rows that the violation names would really break a constraint.
+// Whether the rows that the violation names would really break a constraint, and the first of them
+// is to blame: it gains the value or the reference, or it's a parent that's deleted.
 pub spec fn Database.would_break(self, changes: Changes, violation: Violation) -> Bool {
   match violation {
     :duplicate(value, row, holder) => row != holder
-      and @would_hold(changes, row, :unique(value))
+      and @would_gain(changes, row, :unique(value))
       and @would_hold(changes, holder, :unique(value))
-    :missing_parent(child, parent) | :has_child(parent, child) =>
-      @would_hold(changes, child, :reference(parent)) and not @would_have(changes, parent)
+    :missing_parent(child, parent) =>
+      @would_gain(changes, child, :reference(parent)) and not @would_have(changes, parent)
+    :has_child(parent, child) => @store.rows.has(parent)
+      and not @would_have(changes, parent)
+      and @would_hold(changes, child, :reference(parent))
   }
+}
+
+spec fn Database.would_gain(self, changes: Changes, id: RowId, cell: Cell) -> Bool {
+  @would_hold(changes, id, cell) and not holds(@store.rows, id, cell)
 }
 
 // Finds a constraint that the changes would break. They're judged as a whole, so a transaction may
