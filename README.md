@@ -75,7 +75,7 @@ These are proved of each node by itself.
   rows, each seeing the ones before it. Those changes, and the number of commits that it saw, are
   what its node submits.
 - **A refusal is deserved.** It's for the first statement that can't be done, or else it names rows
-  that would really break a constraint.
+  that would really break a constraint, and blames the one whose change breaks it.
 - **All or nothing.** A commit makes exactly the submitted changes, an abort changes nothing, and
   nothing else changes a row.
 - **A submitted transaction isn't dropped.** Its node keeps it, through any crash, until it has read

@@ -97,7 +97,11 @@ fn Database.duplicate(self, changes: Changes) -> Violation? {
 
     :unique(value) = cell else continue
     holder = @store.unchanged_holder(cell, changes) else takers.get(value) else id
-    if holder != id { return :duplicate(value, id, holder) }
+    if holder != id {
+      if @store.has_cell(id, cell) { return :duplicate(value, holder, id) }
+      return :duplicate(value, id, holder)
+    }
+
     takers[value] = id
   }
 
@@ -116,7 +120,9 @@ fn Database.missing_parent(self, changes: Changes) -> Violation? {
 
   for (child, cell) in rows.cells_of(changes) {
     :reference(parent) = cell else continue
-    if @row_after(changes, parent) is none { return :missing_parent(child, parent) }
+    if @row_after(changes, parent) is not none { continue }
+    if @store.has_cell(child, cell) { return :has_child(parent, child) }
+    return :missing_parent(child, parent)
   }
 
   none

@@ -60,6 +60,10 @@ pub fn Store.new() -> Store {
   Store { rows: Map(), index: Map() }
 }
 
+pub fn Store.has_cell(self, id: RowId, cell: Cell) -> Bool {
+  @rows.get(id) is some(row) and row.has(cell)
+}
+
 // Finds a row that has this cell, among those that the changes leave alone.
 pub fn Store.unchanged_holder(self, cell: Cell, changes: Changes) -> RowId? {
   require is_indexed(cell)
