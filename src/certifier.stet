@@ -21,6 +21,8 @@ pub type Certifier {
   pub readonly commits: Size = 0,
   pub readonly floor: Size = 0,                    // Commits below this index have been pruned.
   pub readonly history: Map<Touch, Mark> = Map(),  // The latest commit to make each touch.
+  // What each commit that isn't pruned touched, so that a pruning visits only what it may drop.
+  unpruned: Deque<List<Touch>> = Deque(),
   // Every commit, never pruned, for the claims to measure the history against.
   pub readonly committed: ProofOnly<List<WriteSet>> = proof_only([]),
 }
@@ -30,6 +32,11 @@ pub type Certifier {
     mark.index < @committed.size
       and @committed[mark.index].name == mark.name
       and makes(@committed[mark.index].changes, mark.row, touch)
+  }
+  // Nothing below the floor is kept.
+  claim @floor + @unpruned.size == @commits
+  claim every touch, mark in @history {
+    @floor <= mark.index and @unpruned.items()[mark.index - @floor].has(touch)
   }
   // Nothing from the floor on is forgotten.
   claim every index in @floor..@committed.size {
@@ -83,14 +90,16 @@ pub fn Certifier.record(edit self, commit: WriteSet) {
   claim identical(@committed, old @committed + [commit])
   claim @floor == old @floor
 
-  mark_touches(edit @history, commit, @commits)
+  @unpruned.push_back(mark_touches(edit @history, commit, @commits))
   @commits += 1
   @committed = proof_only(@committed + [commit])
 }
 
-fn mark_touches(edit history: Map<Touch, Mark>, commit: WriteSet, index: Size) {
+// Returns the touches that it marked.
+fn mark_touches(edit history: Map<Touch, Mark>, commit: WriteSet, index: Size) -> List<Touch> {
   claim every touch: Touch {
-    history.get(touch) == (old history).get(touch) or is_marked(history, touch, commit, index)
+    history.get(touch) == (old history).get(touch)
+      or (is_marked(history, touch, commit, index) and result.has(touch))
   }
 
   claim every row: RowId, touch: Touch {
@@ -103,6 +112,8 @@ fn mark_touches(edit history: Map<Touch, Mark>, commit: WriteSet, index: Size) {
 
     history[next] = Mark { index, name: commit.name, row }
   }
+
+  made.map(((_, touch)) => touch)
 }
 
 spec fn is_marked(history: Map<Touch, Mark>, touch: Touch, commit: WriteSet, index: Int) -> Bool {
@@ -111,10 +122,43 @@ spec fn is_marked(history: Map<Touch, Mark>, touch: Touch, commit: WriteSet, ind
 }
 
 pub fn Certifier.prune(edit self, floor: Size) {
+  require floor <= @commits
   claim @floor == max(floor, old @floor)
   claim identical(@committed, old @committed)
 
-  if floor <= @floor { return }
-  @floor = floor
-  @history.retain((_, mark) => mark.index >= floor)
+  while @floor < floor {
+    invariant old @floor <= @floor <= max(floor, old @floor)
+      and identical(@committed, old @committed)
+
+    @prune_oldest()
+  }
+}
+
+fn Certifier.prune_oldest(edit self) {
+  claim @floor == old @floor + 1
+  claim identical(@committed, old @committed)
+
+  touched = @unpruned.pop_front() else panic("a commit is left to prune")
+  unmark_touches(edit @history, touched, @floor)
+  @floor += 1
+}
+
+// A touch that a later commit has made again keeps its mark.
+fn unmark_touches(edit history: Map<Touch, Mark>, touched: [Touch], index: Size) {
+  claim every touch: Touch {
+    history.get(touch) == mark_left(old history, touch, touched, index)
+  }
+
+  for at, next in touched {
+    invariant every touch: Touch {
+      history.get(touch) == mark_left(old history, touch, touched[..at], index)
+    }
+
+    if history.get(next) is some(mark) and mark.index == index { history.swap_remove(next) }
+  }
+}
+
+spec fn mark_left(history: Map<Touch, Mark>, touch: Touch, touched: [Touch], index: Int) -> Mark? {
+  mark = try history.get(touch)
+  if mark.index == index and touched.has(touch) { none } else { mark }
 }

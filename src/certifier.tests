@@ -41,7 +41,7 @@ test "pruning drops just the commits that every later snapshot has seen" {
   certifier.record(write_set("first", 0, put_user(1, "a")))
   certifier.record(write_set("second", 0, put_user(2, "b")))
   certifier.prune(1)
-  expect certifier.history.keys() == [:writes(user(2)), :takes(email("b"))]
+  expect Set.of(certifier.history.keys()) == Set.of([Touch.writes(user(2)), :takes(email("b"))])
   expect certifier.verdict(write_set("t", 1, put_user(1, "c"))) == :commit
   expect certifier.verdict(write_set("t", 1, put_user(2, "c"))) is :conflict(_)
   expect certifier.verdict(write_set("t", 2, put_user(2, "c"))) == :commit
