@@ -23,16 +23,27 @@ pub type Ruling =
 
 pub data Output { rulings: List<Ruling>, messages: List<Message> }
 
+data Start { name: Text, snapshot: Size }
+
 pub type Node {
   pub readonly replica: Replica,
   stream: Stream<Entry>,
   pub readonly open: Map<Text, WriteSet> = Map(),  // These have run, and aren't submitted yet.
+  // The oldest open transaction and all that have begun since, in order.
+  starts: Deque<Start> = Deque(),
   reported_horizon: Size = 0,
   ticks: Size = 0,
   // Where it stood at the start, and after each entry that it has read from the stream.
   trail: ProofOnly<List<Stage>>,
 }
   claim is_trail(@trail, @stream.order) and identical(@trail[@stream.order.size].replica, @replica)
+  claim every name, write_set in @open {
+    @starts.items().has(Start { name, snapshot: write_set.snapshot })
+  }
+  claim every late, start in @starts.items() {
+    start.snapshot <= @replica.certifier.commits
+      and every early in 0..late { @starts.items()[early].snapshot <= start.snapshot }
+  }
   // A reported horizon is never above a snapshot that this node may still submit.
   claim @reported_horizon <= @replica.certifier.commits
   claim every _, write_set in @open { @reported_horizon <= write_set.snapshot }
@@ -78,6 +89,7 @@ pub fn Node.begin(edit self, request: Transaction) {
   }
 
   @open[request.name] = @replica.begin(request)
+  @starts.push_back(Start { name: request.name, snapshot: @replica.certifier.commits })
 }
 
 // Asks to commit an open transaction. Returns false if it was refused, or lost in a crash.
@@ -93,6 +105,7 @@ pub fn Node.submit(edit self, name: Str) -> Bool {
   }
 
   write_set = @open.swap_remove(name) else return false
+  while @starts.first() is some(oldest) and not @open.has(oldest.name) { @starts.pop_front() }
   @stream.submit(:write_set(write_set))
   true
 }
@@ -117,9 +130,7 @@ fn Node.horizon(self) -> Size {
   claim result <= @replica.certifier.commits
   claim every _, write_set in @open { result <= write_set.snapshot }
 
-  var oldest = @replica.certifier.commits
-  for _, write_set in @open { oldest = min(oldest, write_set.snapshot) }
-  oldest
+  @starts.first()?.snapshot else @replica.certifier.commits
 }
 
 // Loses what's only in memory. The replica, and all that was submitted, count as saved.
@@ -127,6 +138,7 @@ pub fn Node.crash(edit self) {
   claim @open.is_empty()
 
   @open.clear()
+  @starts.clear()
   @stream.restart()
 }
 
