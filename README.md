@@ -65,7 +65,7 @@ or reordered, and whoever crashes or tries to lead (`cluster_after`, in src/proo
   half of the nodes voted for, in one ballot and for one place in the log.
 - **The earlier one wins.** A transaction commits exactly when nothing that committed after it began
   conflicts with it. The winner that an abort names is such a commit, and the two rows that it names
-  do conflict.
+  do conflict, for the reason that it gives.
 - **Pruning never turns a commit into an abort, or an abort into a commit.** The rule above is
   measured against every commit ever made, and no history is pruned while a transaction needs it.
 

@@ -56,12 +56,15 @@ pub spec fn is_unopposed(committed: [WriteSet], candidate: WriteSet) -> Bool {
   }
 }
 
-// Whether the winner committed after the loser began, and the two rows that are named do conflict.
+// Whether the winner committed after the loser began, and the two rows that are named do conflict,
+// in the way that's named.
 pub spec fn is_real(committed: [WriteSet], loser: WriteSet, conflict: Conflict) -> Bool {
   winner = conflict.winner
   loser.snapshot <= winner.index < committed.size
     and committed[winner.index].name == winner.name
     and rows_clash(loser.changes, conflict.row, committed[winner.index].changes, winner.row)
+    and makes(loser.changes, conflict.row, conflict.touch)
+    and makes(committed[winner.index].changes, winner.row, conflict.touch.rival())
 }
 
 pub fn Certifier.verdict(self, candidate: WriteSet) -> Verdict {
