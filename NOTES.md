@@ -9,6 +9,12 @@
   reads.
 - **Does deleting a parent delete its children?** It's taken not to. The delete is refused unless
   the same transaction deletes or moves them.
+- **Which winner should an abort name, when there are several?** It names the latest commit to touch
+  that row or value, since that's all that the history keeps. So "written first by b" means that b
+  came before the loser, though a may have come before b.
+- **Should there be a limit on nodes?** The spec gives none, so any number is accepted. One
+  transaction on 400 nodes takes about 10 seconds, and a huge number runs out of memory, and exits
+  with 102.
 
 ## Rules that must always hold
 1. Every node sees the transactions in the same order, and gives each one the same verdict.
@@ -29,6 +35,7 @@
   child. Deleting a row and inserting it again in one transaction counts as an update.
 - An aborted transaction isn't retried, and can't make another one abort.
 - A node that's cut off from the majority still accepts writes. They wait for their verdicts.
+- A crash or a partition stops the messages that are due while it lasts, whenever they were sent.
 - A crash keeps a node's votes, log, rows, history and submitted transactions.
 - Every crash and partition ends, and a run goes on until every node has every verdict. So `--loss`
   stops at 99.

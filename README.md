@@ -80,6 +80,7 @@ These are proved of each node by itself.
   nothing else changes a row.
 - **A submitted transaction isn't dropped.** Its node keeps it, through any crash, until it has read
   it back from the stream.
+- **Pruned history is gone.** A node keeps no entry from a commit that it has pruned.
 - **Certification keeps the constraints.** If a transaction succeeded against a copy, and that same
   copy later certifies it, it leaves no duplicate unique value and no child without a parent,
   whatever was certified or pruned in between.
@@ -107,12 +108,16 @@ These are proved of each node by itself.
 
 - **Progress:** that a leader is replaced, that every submitted transaction gets its verdict in the
   end, and that history is pruned in the end. Some tests change the leader in the middle of a vote,
-  at each millisecond of it, and others keep changing it at random.
+  at each millisecond of it, and others keep changing it at random. With faults that last for days,
+  a test checks that nodes which can reach a majority don't wait for the fault to end.
+- **Speed:** that a run takes about as long however long its faults last, and however many
+  transactions are open or waiting.
 - **The simulator.** Whole runs, with crashes, partitions and bad networks, are compared with a
   plain model that keeps every state and never prunes. It takes the agreed order and the verdicts'
   times from the run. It works out each snapshot, each verdict, and which transactions are refused
   or lost, and checks that no verdict comes while a majority is out of reach.
-- **Text:** reading scenarios, making workloads, and the wording and counts in the output.
+- **Text:** reading scenarios, making workloads, and the wording and counts in the output. That
+  includes which columns are unique or refer to a parent, which the proofs take as given.
 
 ## The code
 
@@ -130,5 +135,5 @@ These are proved of each node by itself.
 | proofs/statements | What statements mean |
 
 A run is held in memory, and the log is never compacted. A million transactions on five nodes take
-about 30 seconds and 4 GB. Every node talks to every other, so messages grow with the square of the
-cluster's size.
+about a minute and 4 GB. Every node talks to every other, so messages grow with the square of the
+cluster's size, and time with nearly its cube.
