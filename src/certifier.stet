@@ -130,6 +130,7 @@ pub fn Certifier.prune(edit self, floor: Size) {
   claim identical(@committed, old @committed)
 
   while @floor < floor {
+    // Each pass raises the floor by one, so it stops just at the new one.
     invariant old @floor <= @floor <= max(floor, old @floor)
       and identical(@committed, old @committed)
 

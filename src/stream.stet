@@ -139,8 +139,6 @@ pub fn Stream.advance<T: Copy + Owned>(edit self) -> List<Submission<T>> {
 
   var ready = List<Submission<T>>()
   loop {
-    invariant identical(@order, old @order + ready) and identical(@submitted, old @submitted)
-
     // Each pass is made of Paxos steps, so any number of passes keeps the cluster sound.
     invariant @comes_from(old self, none)
 

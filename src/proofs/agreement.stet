@@ -524,9 +524,8 @@ proof fn one_value_is_decided<T>(world: World<T>) {
       identical(a.value, b.value)
     }
   } by {
-    chosen_vote_is_sound(world, a)
-
     // Whichever has the higher ballot is safe, so it has the other's value.
+    chosen_vote_is_sound(world, a)
     chosen_vote_is_sound(world, b)
   }
 }

@@ -160,7 +160,6 @@ pub proof fn delivers_what_was_submitted<T: Owned>(mesh: Mesh<T>, id: Size) {
     mesh.was_submitted(submission) and mesh.had_majority(submission)
   }
 
-  unfold mesh.is_sound()
   world = mesh.world()
   paxos.what_soundness_means(world)
   member = mesh.streams[id].member
