@@ -1,31 +1,24 @@
 # Notes
 
 ## Open questions
-- **Should a node that stays away be evicted?** The spec says that the nodes prune together, and
-  nothing of membership. So the members are fixed, and while one is down or cut off, the others go
-  on committing but keep the history that it may still need.
-- **Do reads conflict?** The spec submits "touched rows and unique values", and broadcasts "changed
-  rows". So touched is taken to mean written, or named as a parent. There is no statement that only
-  reads.
-- **Does deleting a parent delete its children?** It's taken not to. The delete is refused unless
-  the same transaction deletes or moves them.
-- **Which winner should an abort name, when there are several?** It names the latest commit to touch
-  that row or value, since that's all that the history keeps. So "written first by b" means that b
-  came before the loser, though a may have come before b.
-- **Should there be a limit on nodes?** The spec gives none, so any number is accepted. One
-  transaction on 400 nodes takes about 10 seconds, and a huge number runs out of memory, and exits
-  with 102.
+None.
 
 ## Rules that must always hold
+Each try counts as a transaction in 1 to 7.
+
 1. Every node sees the transactions in the same order, and gives each one the same verdict.
 2. When two concurrent transactions conflict, the earlier one in that order wins. Nobody's committed
-   write is overwritten by a transaction that didn't see it.
+   write is overwritten by a transaction that didn't see it. A check conflicts one way: it loses to
+   an earlier write of its row, and aborts nobody.
 3. No committed state has the same unique value in two rows.
 4. No committed state has a child row whose parent is missing.
 5. A transaction is only aborted for a real conflict with one that committed after it began, and the
    verdict names that transaction and the row.
 6. Pruning the conflict history never changes a verdict.
 7. Every submitted transaction gets exactly one verdict, and none without a majority.
+8. Running the committed transactions one at a time, in the agreed order, passes every check and
+   gives the same rows.
+9. However often it's tried, and whatever crashes, a transaction takes effect at most once.
 
 ## Other rules
 - A transaction runs all its statements at the moment that it begins. Constraints are checked after
@@ -33,7 +26,22 @@
 - A row counts as written even if the transaction leaves it as it was.
 - Referring to a parent conflicts only with deleting it, and not with updating it or with another
   child. Deleting a row and inserting it again in one transaction counts as an update.
-- An aborted transaction isn't retried, and can't make another one abort.
+- Reads conflict only through `check` and `absent`. A transaction is aborted if a row that it checked
+  was written after it began, even if the check would still pass.
+- An abort gives a conflict over a write, a unique value or a parent before one over a check. Among
+  checks, it gives the first in the statements whose row was written.
+- An abort names the latest commit to touch that row or value. So "written first by b" means that b
+  came before the loser, though a may have come before b.
+- A check adds no history entry. A transaction that only checks is ordered and counted as any other.
+- A failed condition is printed with its number in plain form, so `n>=+01` reads `n>=1`.
+- Deleting a parent doesn't delete its children. It's refused unless the same transaction deletes or
+  moves them.
+- An aborted try can't make another one abort. With `--retries`, the next begins when its own node
+  reaches the abort, which may be later than the abort's line. A commit, a refusal or a loss is final.
+- A retry sees all the verdicts that its node reached together with the abort. It's submitted after
+  any lines that are due in the same millisecond, so a crash then loses it.
+- A node that stays away is never evicted. The others go on committing, but keep the history that it
+  may still need.
 - A node that's cut off from the majority still accepts writes. They wait for their verdicts.
 - A crash or a partition stops the messages that are due while it lasts, whenever they were sent.
 - A crash keeps a node's votes, log, rows, history and submitted transactions.
@@ -48,7 +56,7 @@
 - A prune line counts history entries: one for each row written, row deleted, unique value stored and
   parent referred to.
 - A column that an insert leaves out is `null`, or 0 if it's a number. Nulls are never duplicates and
-  need no parent. A number can't be null, and `null` can't be a key.
+  need no parent. A number can't be null or be compared with it, and `null` can't be a key.
 - Keys and values have no spaces or semicolons, and are compared exactly, so `Ann` isn't `ann`.
 - A table can refer to itself, or to one that's declared above it. A `#` only starts a comment at the
   start of a line.
