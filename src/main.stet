@@ -43,7 +43,7 @@ fn play(script: Str, options: Run) {
   }
 
   outcome = simulation.run(plan, settings)
-  print_lines(report.timeline(outcome, options.each_node))
+  print_lines(report.timeline(plan, outcome, options.each_node))
   if audit.find_breach(plan, outcome) is some(breach) { fail breach }
 
   if options.rows {

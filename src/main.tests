@@ -107,3 +107,55 @@ test "a generated workload runs, and its seeds decide everything" with scenarios
     expect run_command("run --loss 10 --seed 2", input: script) != played
   })
 }
+
+fn expect_output(command: Str, script: Str, output: Str) {
+  with_tool(() => {
+    expect run_command(command, input: script) == CommandResult { stdout: "{output}\n" }
+  })
+}
+
+test "a check that fails refuses its transaction, and says why" with scenarios {
+  script = """
+    nodes 1
+    table users name credit:number boss->users
+    at 0 run setup on n1: insert users/1 name=Ann credit=5
+    at 500 run r1 on n1: check users/1 credit>4 credit<5
+    at 510 run r2 on n1: update users/1 credit+=-6; check users/1 credit>=0
+    at 520 run r3 on n1: check users/1 name!=Bob boss!=null name=Bob
+    at 530 run r4 on n1: check users/1 name=ann
+    at 540 run r5 on n1: delete users/1; check users/1
+    at 550 run r6 on n1: absent users/1
+    at 700 run ok on n1: absent users/2; insert users/2 boss=1; check users/2 name=null credit<=0 credit>=0 boss=1
+    """
+  output = """
+         0 ms  commit  setup on n1
+       100 ms  prune   history through commit 1: 1 dropped, 0 kept
+       500 ms  refuse  r1 on n1: users/1 has credit=5, which fails credit<5
+       510 ms  refuse  r2 on n1: users/1 has credit=-1, which fails credit>=0
+       520 ms  refuse  r3 on n1: users/1 has boss=null, which fails boss!=null
+       530 ms  refuse  r4 on n1: users/1 has name=Ann, which fails name=ann
+       540 ms  refuse  r5 on n1: users/1 doesn't exist
+       550 ms  refuse  r6 on n1: users/1 already exists
+       700 ms  commit  ok on n1
+       800 ms  prune   history through commit 2: 2 dropped, 0 kept
+
+    users/1 name=Ann credit=5 boss=null
+    users/2 name=null credit=0 boss=1
+
+    2 committed, 0 aborted, 6 refused, 0 lost.
+    The network dropped 0 of 0 messages.
+    Every node reached the same verdicts, and has the same rows.
+    """
+  expect_output("run --rows", script, output)
+}
+
+test "a malformed check is bad input" with scenarios {
+  script = """
+    table users name credit:number
+    at 0 run a on n1: check users/1 credit>=1
+    at 5 run b on n1: check users/1 name>=Ann
+    """
+  with_tool(() => {
+    expect run_command("run", input: script) == rejected("line 3: >= needs a number column")
+  })
+}

@@ -8,7 +8,7 @@ import ./node { Ruling }
 import ./rows { Cell, Row, RowId }
 import ./scenario { Scenario }
 import ./simulation { Outcome, Record }
-import ./transaction { Statement }
+import ./transaction { Condition, Statement }
 import ./workload { Shape }
 
 type State = Map<RowId, Row>
@@ -24,13 +24,26 @@ fn is_consistent(state: State) -> Bool {
   }))
 }
 
+fn meets(row: [Cell], condition: Condition) -> Bool {
+  symbol = condition.comparison.symbol
+  if row[condition.column] == condition.cell { return ["=", "<=", ">="].has(symbol) }
+  symbol == "!="
+    or (row[condition.column] is :number(found)
+      and condition.cell is :number(given)
+      and symbol.starts_with(if found < given { "<" } else { ">" }))
+}
+
 fn effect_of(name: Str, statements: [Statement], take view: State) -> Effect? {
   for statement in statements {
     id = statement.row
-    if view.has(id) == (statement.action is :insert(_)) { return none }
+    if view.has(id) == (statement.action is :insert(_) | :absent) { return none }
     match statement.action {
       :insert(row) => view[id] = row
       :delete => _ = view.swap_remove(id)
+      :check(conditions) => if not conditions.all(condition => meets(view[id], condition)) {
+        return none
+      }
+      :absent => {}
       :update(assignments) => for assignment in assignments {
         match assignment {
           :set(at, cell) => view[id][at] = cell
@@ -41,7 +54,8 @@ fn effect_of(name: Str, statements: [Statement], take view: State) -> Effect? {
   }
 
   if not is_consistent(view) { return none }
-  Effect { name, written: statements.map(statement => statement.row), view }
+  writes = statements.filter(statement => statement.action is not :check(_) | :absent)
+  Effect { name, written: writes.map(statement => statement.row), view }
 }
 
 fn rows_conflict(a: Effect, a_id: RowId, b: Effect, b_id: RowId) -> Bool {

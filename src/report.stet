@@ -3,12 +3,13 @@ import ./audit { Breach }
 import ./certifier { Conflict, Verdict }
 import ./node { Ruling }
 import ./scenario { Scenario, node_name }
+import ./schema { Schema }
 import ./simulation { Event, Outcome }
-import ./transaction { Refusal }
+import ./transaction { Condition, Refusal }
 
 // A line for each event. Unless `each_node` is set, a ruling is shown once, when the first node
 // reaches it.
-pub fn timeline(outcome: Outcome, each_node: Bool) -> List<Text> {
+pub fn timeline(plan: Scenario, outcome: Outcome, each_node: Bool) -> List<Text> {
   var lines = List<Text>(), reached = List.filled(outcome.nodes.size, 0), shown = 0
   for record in outcome.records {
     var speaker = ""
@@ -18,16 +19,19 @@ pub fn timeline(outcome: Outcome, each_node: Bool) -> List<Text> {
       shown = max(shown, reached[id])
     }
 
-    lines.push("{record.time} ms".pad_start(9) + "  {speaker}{event_text(record.event)}")
+    lines.push(
+      "{record.time} ms".pad_start(9) + "  {speaker}{event_text(plan.schema, record.event)}"
+    )
   }
 
   lines
 }
 
-fn event_text(event: Event) -> Text {
+fn event_text(schema: Schema, event: Event) -> Text {
   match event {
     :ruled(_, ruling) => ruling_text(ruling)
-    :refused(id, name, _, refusal) => "refuse  {name} on {node_name(id)}: {refusal_text(refusal)}"
+    :refused(id, name, _, refusal) =>
+      "refuse  {name} on {node_name(id)}: {refusal_text(schema, refusal)}"
     :lost(id, name) => "lose    {name} on {node_name(id)}: the node is down"
     :crashed(id) => "crash   {node_name(id)}"
     :restarted(id) => "restart {node_name(id)}"
@@ -62,11 +66,20 @@ fn conflict_text(conflict: Conflict) -> Text {
   }
 }
 
-fn refusal_text(refusal: Refusal) -> Text {
+fn refusal_text(schema: Schema, refusal: Refusal) -> Text {
   match refusal {
     :row_exists(row) => "{row} already exists"
     :no_such_row(row) => "{row} doesn't exist"
     :overflow(row) => "a number in {row} would overflow"
+    :unmet(row, condition, found) => {
+      has = schema.condition_text(row.table, Condition {
+        ..condition,
+        comparison: :equal,
+        cell: found,
+      })
+
+      "{row} has {has}, which fails {schema.condition_text(row.table, condition)}"
+    }
     :breaks(:duplicate(value, row, holder)) => "{row} needs {value}, which is in {holder}"
     :breaks(:missing_parent(child, parent)) => "{child} refers to {parent}, which doesn't exist"
     :breaks(:has_child(parent, child)) => "{parent} is the parent of {child}"

@@ -1,6 +1,8 @@
 // A scenario's tables, and the statements that are written against them.
 import ./rows { Cell, RowId, UniqueValue }
-import ./transaction { Action, Assignment, Statement }
+import ./transaction { Action, Assignment, Comparison, Condition, Statement }
+
+const symbol_starts = ascii_set("=!<>")
 
 pub data Mistake { message: Text }
 
@@ -68,11 +70,18 @@ pub fn Schema.parse_statement(self, text: Str) -> Statement {
 
   columns = @tables.get(table) else fail Mistake { message: "no table '{table}' is declared above" }
 
-  assignments = words[2..].map(word => parse_assignment(table, columns, word))
-  Statement { row: RowId { table, key }, action: parse_action(verb, columns, assignments) }
+  rest = words[2..]
+  action: Action = match verb {
+    "check" => :check(rest.map(word => parse_condition(table, columns, word)))
+    "absent" if rest.is_empty() => :absent
+    "absent" => fail Mistake { message: "an absent takes no conditions" }
+    else => parse_write(verb, columns, rest.map(word => parse_assignment(table, columns, word)))
+  }
+
+  Statement { row: RowId { table, key }, action }
 }
 
-fn parse_action(verb: Str, columns: [Column], take assignments: List<Assignment>) -> Action {
+fn parse_write(verb: Str, columns: [Column], take assignments: List<Assignment>) -> Action {
   match verb {
     "insert" => {
       var row =
@@ -87,18 +96,37 @@ fn parse_action(verb: Str, columns: [Column], take assignments: List<Assignment>
     "update" => :update(assignments)
     "delete" if assignments.is_empty() => :delete
     "delete" => fail Mistake { message: "a delete takes no values" }
-    else => fail Mistake { message: "'{verb}' isn't insert, update or delete" }
+    else => fail Mistake { message: "'{verb}' isn't insert, update, delete, check or absent" }
   }
 }
 
 fn parse_assignment(table: Str, columns: [Column], word: Str) -> Assignment {
   (left, some(value)) = word.cut('=') else fail Mistake { message: "'{word}' isn't COLUMN=VALUE" }
   name = left.trim_suffix("+")
-  at = columns.find_where(column => column.name == name)
-    else fail Mistake { message: "{table} has no column '{name}'" }
+  at = find_column(table, columns, name)
   if name == left { return :set(at, parse_cell(table, columns[at], value)) }
   if columns[at].kind is not :number { fail Mistake { message: "+= needs a number column" } }
   :add(at, parse_number(value))
+}
+
+// The first symbol ends the column's name, so a value may have more of them.
+fn parse_condition(table: Str, columns: [Column], word: Str) -> Condition {
+  name = word[..word.find_in(symbol_starts) else word.size]
+  rest = word[name.size..]
+  comparison = Comparison.all.first_where(known => rest.starts_with(known.symbol))
+    else fail Mistake { message: "'{word}' isn't a condition, as in stock>=1" }
+  at = find_column(table, columns, name)
+  if comparison.needs_number and columns[at].kind is not :number {
+    fail Mistake { message: "{comparison.symbol} needs a number column" }
+  }
+
+  cell = parse_cell(table, columns[at], rest[comparison.symbol.size..])
+  Condition { column: at, comparison, cell }
+}
+
+fn find_column(table: Str, columns: [Column], name: Str) -> Size {
+  columns.find_where(column => column.name == name)
+    else fail Mistake { message: "{table} has no column '{name}'" }
 }
 
 fn parse_cell(table: Str, column: Column, value: Str) -> Cell {
@@ -120,6 +148,12 @@ pub fn Schema.row_text(self, id: RowId, row: [Cell]) -> Text {
   var text = "{id}"
   for at, column in @tables[id.table] { text.add(" {column.name}={cell_text(row[at])}") }
   text
+}
+
+// Writes a condition as a check would give it.
+pub fn Schema.condition_text(self, table: Str, condition: Condition) -> Text {
+  name = @tables[table][condition.column].name
+  "{name}{condition.comparison.symbol}{cell_text(condition.cell)}"
 }
 
 fn cell_text(cell: Cell) -> Text {

@@ -26,7 +26,7 @@ test "a mistake in a statement is explained" {
   expect mistake_in("delete users") == "'users' isn't a row, as in users/1"
   expect mistake_in("insert users/null") == "'users/null' isn't a row, as in users/1"
   expect mistake_in("delete pets/1") == "no table 'pets' is declared above"
-  expect mistake_in("drop users/1") == "'drop' isn't insert, update or delete"
+  expect mistake_in("drop users/1") == "'drop' isn't insert, update, delete, check or absent"
   expect mistake_in("delete users/1 name=x") == "a delete takes no values"
   expect mistake_in("insert users/1 credit+=1") == "an insert can't use +="
   expect mistake_in("update users/1 name") == "'name' isn't COLUMN=VALUE"
@@ -34,6 +34,45 @@ test "a mistake in a statement is explained" {
   expect mistake_in("update users/1 name+=3") == "+= needs a number column"
   expect mistake_in("update users/1 credit=null")
     == "'null' isn't a whole number that fits in 64 bits"
+}
+
+test "a condition is read at its first symbol, and written back as it was" {
+  word = each(
+    "name=<a",
+    "name==",
+    "name!=a>=b",
+    "name=",
+    "email!=null",
+    "email=a!=b",
+    "credit<-1",
+    "credit<=0",
+    "credit>1",
+    "credit>=2",
+  )
+  expect shop().parse_statement("check users/1 {word}").action is :check([condition])
+    and shop().condition_text("users", condition) == word
+}
+
+test "a check takes any number of conditions, and an absent none" {
+  expect shop().parse_statement("check users/1 credit<=5 name!=null email=a").action == :check([
+    Condition { column: 2, comparison: :at_most, cell: :number(5) },
+    Condition { column: 1, comparison: :unequal, cell: :null },
+    Condition { column: 0, comparison: :equal, cell: :unique(email("a")) },
+  ])
+  expect shop().parse_statement("check users/1").action == :check([])
+  expect shop().parse_statement("absent orders/2") == Statement { row: order(2), action: :absent }
+  expect mistake_in("absent users/1 name=x") == "an absent takes no conditions"
+}
+
+test "a mistake in a condition is explained" {
+  word = each("name", "name!", "name!x=1")
+  expect mistake_in("check users/1 {word}") == "'{word}' isn't a condition, as in stock>=1"
+  expect mistake_in("check users/1 credit+=1") == "users has no column 'credit+'"
+  expect mistake_in("check users/1 =1") == "users has no column ''"
+  expect mistake_in("check users/1 name>=Ann") == ">= needs a number column"
+  expect mistake_in("check orders/1 user<2") == "< needs a number column"
+  expect mistake_in("check users/1 credit{each("!=null", "==1", "=>1", "<>1", "<")}")
+    .ends_with("isn't a whole number that fits in 64 bits")
 }
 
 test "a table may refer to itself, and a bad one is refused" {

@@ -6,11 +6,27 @@ part proofs/statements
 
 pub data Transaction { name: Text, statements: List<Statement> }
 pub data Statement { row: RowId, action: Action }
-pub type Action = insert(Row) | update(List<Assignment>) | delete
+pub type Action = insert(Row) | update(List<Assignment>) | delete | check(List<Condition>) | absent
 pub type Assignment = set(column: Size, cell: Cell) | add(column: Size, amount: Int)
+pub data Condition { column: Size, comparison: Comparison, cell: Cell }
+
+// A symbol comes before any that it starts with, since the parser takes the first that fits.
+pub table Comparison | symbol: Str | needs_number: Bool {
+  equal              | "="         | false
+  unequal            | "!="        | false
+  at_most            | "<="        | true
+  below              | "<"         | true
+  at_least           | ">="        | true
+  above              | ">"         | true
+}
 
 // Why a transaction failed on its own node. The other nodes never hear of it.
-pub type Refusal = row_exists(RowId) | no_such_row(RowId) | overflow(RowId) | breaks(Violation)
+pub type Refusal =
+  | row_exists(RowId)
+  | no_such_row(RowId)
+  | overflow(RowId)
+  | unmet(row: RowId, condition: Condition, found: Cell)
+  | breaks(Violation)
 
 // Each statement sees the ones before it, and the constraints are checked after the last.
 pub fn Transaction.run(self, database: Database) -> Changes {
@@ -24,16 +40,20 @@ pub fn Transaction.run(self, database: Database) -> Changes {
   for at, statement in @statements {
     invariant are_made_by(changes, @statements[..at], database)
 
-    changes[statement.row] = statement.change(database.row_after(changes, statement.row))
+    before = database.row_after(changes, statement.row)
+    if statement.change(before) is some(change) { changes[statement.row] = change }
   }
 
   if database.violation(changes) is some(violation) { fail Refusal.breaks(violation) }
   changes
 }
 
-fn Statement.change(self, take before: Row?) -> Change {
+// Returns none for a check that passes.
+fn Statement.change(self, take before: Row?) -> Change? {
   claim if succeeds {
-    @obstacle(before) is none and result.row() == @applied_to(before)
+    @obstacle(before) is none
+      and (result is not none) == @is_write()
+      and @applied_to(before) == if result is some(change) { change.row() } else { before }
   }
 
   claim if fails refusal { @obstacle(before) == refusal }
@@ -56,7 +76,33 @@ fn Statement.change(self, take before: Row?) -> Change {
 
       :put(row)
     }
+    :absent => if before is none { none } else { fail Refusal.row_exists(@row) }
+    :check(conditions) => {
+      row = before else fail Refusal.no_such_row(@row)
+      for condition in conditions {
+        found = row[condition.column]
+        if not condition.accepts(found) { fail Refusal.unmet(@row, condition, found) }
+      }
+
+      none
+    }
   }
+}
+
+fn Condition.accepts(self, found: Cell) -> Bool {
+  match @comparison {
+    :equal => found == @cell
+    :unequal => found != @cell
+    :at_most => number_in(found) <= number_in(@cell)
+    :below => number_in(found) < number_in(@cell)
+    :at_least => number_in(found) >= number_in(@cell)
+    :above => number_in(found) > number_in(@cell)
+  }
+}
+
+fn number_in(cell: Cell) -> Int {
+  :number(number) = cell else panic("only number columns are compared by size")
+  number
 }
 
 fn Assignment.apply(self, id: RowId, edit row: Row) {

@@ -19,20 +19,44 @@ spec fn assigned(row: [Cell], assignments: [Assignment]) -> Row? {
   }
 }
 
+spec fn Condition.is_met_by(self, row: [Cell]) -> Bool {
+  found = row.get(@column) else return false
+  is_below = found is :number(a) and @cell is :number(b) and a < b
+  is_above = found is :number(a) and @cell is :number(b) and a > b
+  match @comparison {
+    :equal => found == @cell
+    :unequal => found != @cell
+    :at_most => is_below or found == @cell
+    :below => is_below
+    :at_least => is_above or found == @cell
+    :above => is_above
+  }
+}
+
+// The refusal for the first condition that the row doesn't meet.
+spec fn first_unmet(id: RowId, row: [Cell], conditions: [Condition]) -> Refusal? {
+  at = try conditions.find_where(condition => not condition.is_met_by(row))
+  :unmet(id, conditions[at], row.get(conditions[at].column) else :null)
+}
+
+spec fn Statement.is_write(self) -> Bool { @action is :insert(_) | :update(_) | :delete }
+
 spec fn Statement.applied_to(self, before: Row?) -> Row? {
   match @action {
     :insert(row) => row
     :update(assignments) => assigned(try before, assignments)
     :delete => none
+    :check(_) | :absent => before
   }
 }
 
 // Why the statement can't be done, if it can't.
 spec fn Statement.obstacle(self, before: Row?) -> Refusal? {
   match @action {
-    :insert(_) if before is not none => :row_exists(@row)
-    :update(_) | :delete if before is none => :no_such_row(@row)
+    :insert(_) | :absent if before is not none => :row_exists(@row)
+    :update(_) | :delete | :check(_) if before is none => :no_such_row(@row)
     :update(_) if @applied_to(before) is none => :overflow(@row)
+    :check(conditions) if before is some(row) => first_unmet(@row, row, conditions)
     else => none
   }
 }
@@ -53,11 +77,11 @@ spec fn can_be_done(statements: [Statement], database: Database) -> Bool {
   every at in 0..statements.size { obstacle_at(statements, database, at) is none }
 }
 
-// Every statement can be done, and the changes are to just the rows that they name, as they leave
-// them.
+// Every statement can be done, so every check passes. The changes are to just the rows that they
+// write, as they leave them.
 pub spec fn are_made_by(changes: Changes, statements: [Statement], database: Database) -> Bool {
   can_be_done(statements, database) and every id: RowId {
-    changes.has(id) == statements.any(statement => statement.row == id)
+    changes.has(id) == statements.any(statement => statement.row == id and statement.is_write())
       and seen_after(statements, database, id)
         == if changes.get(id) is some(change) { change.row() } else { database.store.rows.get(id) }
   }
