@@ -4,7 +4,7 @@ import ./rows { Changes, RowId }
 
 // What a node submits for a transaction. `snapshot` is how many commits its copy had when the
 // transaction began, so the commits from that index on are concurrent with it.
-pub data WriteSet { name: Text, snapshot: Size, changes: Changes }
+pub data WriteSet { name: Text, snapshot: Size, changes: Changes, checked: List<RowId> }
 
 // A commit, and the row of it that made some touch.
 pub data Mark { index: Size, name: Text, row: RowId }
@@ -15,6 +15,7 @@ pub data Conflict { row: RowId, touch: Touch, winner: Mark }
 pub type Verdict =
   | commit
   | conflict(Conflict)
+  | stale_check(winner: Mark)  // The winner wrote a row that the loser checked.
   | too_old  // The history that it needs was pruned, since its node reported a false horizon.
 
 pub type Certifier {
@@ -50,7 +51,17 @@ pub type Certifier {
 pub fn Certifier.new() -> Certifier { Certifier {} }
 
 // Whether nothing that has committed since the transaction began conflicts with it.
+// What the earlier ones checked doesn't count.
 pub spec fn is_unopposed(committed: [WriteSet], candidate: WriteSet) -> Bool {
+  has_no_clash(committed, candidate)
+    and every row in candidate.checked { is_unwritten(committed, candidate.snapshot, row) }
+}
+
+spec fn is_unwritten(committed: [WriteSet], since: Size, row: RowId) -> Bool {
+  every index in since..committed.size { not committed[index].changes.has(row) }
+}
+
+spec fn has_no_clash(committed: [WriteSet], candidate: WriteSet) -> Bool {
   every index in candidate.snapshot..committed.size {
     not clash(candidate.changes, committed[index].changes)
   }
@@ -67,11 +78,26 @@ pub spec fn is_real(committed: [WriteSet], loser: WriteSet, conflict: Conflict) 
     and makes(committed[winner.index].changes, winner.row, conflict.touch.rival())
 }
 
+// Whether the winner committed after the loser began, and is the latest to write the row that's
+// named. That's the first of the loser's checked rows to be written, and it has no other conflict.
+pub spec fn is_stale(committed: [WriteSet], loser: WriteSet, winner: Mark) -> Bool {
+  loser.snapshot <= winner.index < committed.size
+    and committed[winner.index].name == winner.name
+    and committed[winner.index].changes.has(winner.row)
+    and is_unwritten(committed, winner.index + 1, winner.row)
+    and has_no_clash(committed, loser)
+    and any at in 0..loser.checked.size {
+      loser.checked[at] == winner.row
+        and every row in loser.checked[..at] { is_unwritten(committed, loser.snapshot, row) }
+    }
+}
+
 pub fn Certifier.verdict(self, candidate: WriteSet) -> Verdict {
   claim (result is :too_old) == (candidate.snapshot < @floor)
   claim (result is :commit)
     == (candidate.snapshot >= @floor and is_unopposed(@committed, candidate))
   claim if result is :conflict(conflict) { is_real(@committed, candidate, conflict) }
+  claim if result is :stale_check(winner) { is_stale(@committed, candidate, winner) }
 
   if candidate.snapshot < @floor { return :too_old }
   for (row, touch) in touches(candidate.changes) {
@@ -84,6 +110,12 @@ pub fn Certifier.verdict(self, candidate: WriteSet) -> Verdict {
     not clash(candidate.changes, @committed[index].changes)
   } by {
     conflicts.clash_has_rivals(candidate.changes, @committed[index].changes)
+  }
+
+  for row in candidate.checked {
+    if @history.get(:writes(row)) is some(winner) and winner.index >= candidate.snapshot {
+      return :stale_check(winner)
+    }
   }
 
   :commit

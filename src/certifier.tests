@@ -2,7 +2,7 @@ import ./rows { Change }
 import ./samples { delete, email, order, put_order, put_user, user }
 
 fn write_set(name: Str, snapshot: Size, change: (RowId, Change)) -> WriteSet {
-  WriteSet { name, snapshot, changes: Map.of_pairs([change]) }
+  WriteSet { name, snapshot, changes: Map.of_pairs([change]), checked: [] }
 }
 
 // The verdict on the second of two transactions that began together.
@@ -34,6 +34,35 @@ test "a child doesn't conflict with a sibling, or with an update of its parent" 
   expect race(put_order(7, 1), put_order(8, 1)) == :commit
   expect race(put_order(7, 1), put_user(1, "b")) == :commit
   expect race(put_user(1, "b"), put_order(7, 1)) == :commit
+}
+
+fn checker(snapshot: Size, checked: [RowId]) -> WriteSet {
+  WriteSet { name: "checker", snapshot, changes: Map(), checked }
+}
+
+test "a check loses to the latest write of its first row that was written" {
+  var certifier = Certifier.new()
+  certifier.record(write_set("first", 0, put_user(1, "a")))
+  certifier.record(write_set("second", 1, put_user(2, "b")))
+  certifier.record(write_set("third", 2, delete(user(2))))
+  expect certifier.verdict(checker(0, [user(3), user(2), user(1)]))
+    == :stale_check(Mark { index: 2, name: "third", row: user(2) })
+  expect certifier.verdict(checker(0, [user(1), user(2)]))
+    == :stale_check(Mark { index: 0, name: "first", row: user(1) })
+  expect certifier.verdict(checker(1, [user(1)])) == :commit
+}
+
+test "a check doesn't lose to a new child of its row" {
+  var certifier = Certifier.new()
+  certifier.record(write_set("first", 0, put_order(7, 1)))
+  expect certifier.verdict(checker(0, [user(1)])) == :commit
+}
+
+test "a committed check leaves no history, and aborts nobody" {
+  var certifier = Certifier.new()
+  certifier.record(checker(0, [user(1)]))
+  expect certifier.commits == 1 and certifier.history.is_empty()
+  expect certifier.verdict(write_set("t", 0, each(put_user(1, "a"), delete(user(1))))) == :commit
 }
 
 test "pruning drops just the commits that every later snapshot has seen" {

@@ -159,3 +159,63 @@ test "a malformed check is bad input" with scenarios {
     expect run_command("run", input: script) == rejected("line 3: >= needs a number column")
   })
 }
+
+test "two doctors can't both go off call, each trusting the other to stay" with scenarios {
+  script = """
+    table doctors on_call
+    at 0 run setup on n1: insert doctors/ann on_call=yes; insert doctors/bob on_call=yes
+    at 500 run ann_off on n2: check doctors/bob on_call=yes; update doctors/ann on_call=no
+    at 500 run bob_off on n3 for 40: check doctors/ann on_call=yes; update doctors/bob on_call=no
+    """
+  output = """
+         4 ms  commit  setup on n1
+       119 ms  prune   history through commit 1: 2 dropped, 0 kept
+       504 ms  commit  ann_off on n2
+       547 ms  abort   bob_off on n3: doctors/ann was checked, but ann_off wrote it
+       592 ms  prune   history through commit 2: 1 dropped, 0 kept
+
+    doctors/ann on_call=no
+    doctors/bob on_call=yes
+
+    2 committed, 1 aborted, 0 refused, 0 lost.
+    The network dropped 0 of 190 messages.
+    Every node reached the same verdicts, and has the same rows.
+    """
+  expect_output("run --rows", script, output)
+}
+
+test "a check loses to any write since it began, and other conflicts come first" with scenarios {
+  script = """
+    nodes 1
+    table users credit:number
+    table bans
+    at 0 run setup on n1: insert users/1 credit=5; insert users/2
+    at 1001 run writer on n1 for 16: update users/1 credit+=1
+    at 1002 run early on n1 for 11: check users/1 credit=5; absent bans/1
+    at 1003 run late on n1 for 44: check users/2 credit>=0; check users/1 credit>=0
+    at 1004 run clean on n1 for 47: absent bans/1; insert users/3
+    at 1005 run both on n1 for 53: check users/2; update users/1 credit=0
+    at 1025 run ban on n1: insert bans/1
+    at 1036 run unban on n1: delete bans/1; update users/2 credit=7
+    """
+  output = """
+         0 ms  commit  setup on n1
+       100 ms  prune   history through commit 1: 2 dropped, 0 kept
+      1013 ms  commit  early on n1
+      1017 ms  commit  writer on n1
+      1025 ms  commit  ban on n1
+      1036 ms  commit  unban on n1
+      1047 ms  abort   late on n1: users/2 was checked, but unban wrote it
+      1051 ms  abort   clean on n1: bans/1 was checked, but unban wrote it
+      1058 ms  abort   both on n1: users/1 was written first by writer
+      1158 ms  prune   history through commit 5: 4 dropped, 0 kept
+
+    users/1 credit=6
+    users/2 credit=7
+
+    5 committed, 3 aborted, 0 refused, 0 lost.
+    The network dropped 0 of 0 messages.
+    Every node reached the same verdicts, and has the same rows.
+    """
+  expect_output("run --rows", script, output)
+}

@@ -13,8 +13,8 @@ import ./workload { Shape }
 
 type State = Map<RowId, Row>
 
-// The rows that a transaction wrote, and its own view of the database afterward.
-data Effect { name: Text, written: List<RowId>, view: State }
+// The rows that a transaction wrote and checked, and its own view of the database afterward.
+data Effect { name: Text, written: List<RowId>, checked: List<RowId>, view: State }
 
 fn is_consistent(state: State) -> Bool {
   state.all((_, row) => row.all(cell => match cell {
@@ -34,8 +34,10 @@ fn meets(row: [Cell], condition: Condition) -> Bool {
 }
 
 fn effect_of(name: Str, statements: [Statement], take view: State) -> Effect? {
+  var written = List<RowId>(), checked = List<RowId>()
   for statement in statements {
     id = statement.row
+    if statement.action is :check(_) | :absent { checked.push(id) } else { written.push(id) }
     if view.has(id) == (statement.action is :insert(_) | :absent) { return none }
     match statement.action {
       :insert(row) => view[id] = row
@@ -54,8 +56,7 @@ fn effect_of(name: Str, statements: [Statement], take view: State) -> Effect? {
   }
 
   if not is_consistent(view) { return none }
-  writes = statements.filter(statement => statement.action is not :check(_) | :absent)
-  Effect { name, written: writes.map(statement => statement.row), view }
+  Effect { name, written, checked, view }
 }
 
 fn rows_conflict(a: Effect, a_id: RowId, b: Effect, b_id: RowId) -> Bool {
@@ -70,6 +71,15 @@ fn rows_conflict(a: Effect, a_id: RowId, b: Effect, b_id: RowId) -> Bool {
 
 fn in_conflict(a: Effect, b: Effect) -> Bool {
   a.written.any(a_id => b.written.any(b_id => rows_conflict(a, a_id, b, b_id)))
+}
+
+// The first row that it checked and one of the others wrote, with the last of them to write it.
+fn overwritten_check(effect: Effect, others: [Effect]) -> (RowId, Text)? {
+  for id in effect.checked {
+    if others.last_where(other => other.written.has(id)) is some(other) { return (id, other.name) }
+  }
+
+  none
 }
 
 fn after(take state: State, effect: Effect) -> State {
@@ -171,15 +181,20 @@ fn expect_right_verdicts(timetable: Timetable, outcome: Outcome) -> List<State> 
     effect =
       effect_of(name, request.statements, states[snapshot]) else panic("it should've been refused")
     concurrent = commits[snapshot..]
-    expect (verdict is :commit) == not concurrent.any(other => in_conflict(effect, other))
+    expect (verdict is :conflict(_)) == concurrent.any(other => in_conflict(effect, other))
     if verdict is :conflict(conflict) {
       expect concurrent.any(other => {
         other.name == conflict.winner.name
           and rows_conflict(effect, conflict.row, other, conflict.winner.row)
       })
+    } else if overwritten_check(effect, concurrent) is some(reason) {
+      expect verdict is :stale_check(winner) and (winner.row, winner.name) == reason
     } else {
       expect verdict is :commit
       states.push(after(states[commits.size], effect))
+
+      // Run by itself at its place in the order, it passes its checks and leaves the same rows.
+      expect effect_of(name, request.statements, states[commits.size])?.view == states.last()
       commits.push(effect)
       expect is_consistent(states[commits.size])
     }
@@ -276,11 +291,17 @@ fn crowded_statement(edit rng: random.Rng) -> Text {
   }
 }
 
-test "a crowded table matches the model" (seed: Int, nodes: Nodes, weather: Weather) {
-  var rng = random.new(seed), script = "nodes {nodes}\ntable t code:unique boss->t n:number\n"
+// A hundred transactions, two crashes and two partitions.
+fn random_lines(
+  edit rng: random.Rng,
+  nodes: Nodes,
+  weather: Weather,
+  body_of: fn(edit random.Rng) -> Text,
+) -> Text {
+  var script = ""
   span = 100 * weather.max_delay
   for number in 0..100 {
-    body = List.filled_by(rng.between(1, 2), _ => crowded_statement(edit rng)).join(";")
+    body = body_of(edit rng)
     script.add("at {rng.below(span)} run t{number} on n{rng.between(1, nodes)}")
     script.add(" for {rng.below(span / 5)}: {body}\n")
   }
@@ -289,6 +310,40 @@ test "a crowded table matches the model" (seed: Int, nodes: Nodes, weather: Weat
     script.add("at {rng.below(span)} {kind} n{rng.between(1, nodes)} for {rng.below(span / 3)}\n")
   }
 
+  script
+}
+
+fn crowded_statements(edit rng: random.Rng) -> Text {
+  List.filled_by(rng.between(1, 2), _ => crowded_statement(edit rng)).join(";")
+}
+
+test "a crowded table matches the model" (seed: Int, nodes: Nodes, weather: Weather) {
+  var rng = random.new(seed), script = "nodes {nodes}\ntable t code:unique boss->t n:number\n"
+  script.add(random_lines(edit rng, nodes, weather, crowded_statements))
+  expect_correct_run(script, weather.settings(seed))
+}
+
+// A few items are sold, restocked, withdrawn and brought back. Most transactions check one item,
+// and many write another.
+fn checking_statements(edit rng: random.Rng) -> Text {
+  (item, other) = ("items/{rng.below(3)}", "items/{rng.below(3)}")
+  condition = "stock{["=", "!=", "<", "<=", ">", ">="][rng.below(6)]}{rng.below(4)}"
+  match rng.below(10) {
+    0..=1 => "absent {item}; insert {item} stock=2"
+    2..=3 => "check {item} stock>=1; update {item} stock+=-1"
+    4 => "update {item} stock+=1; check {other} {condition}"
+    5 => "check {item} {condition}; check {other} code!=null"
+    6 => "check {item} code=null; update {other} code={rng.below(2)}"
+    7 => "absent {item}; check {other}; insert orders/{rng.below(3)}"
+    8 => "check {item}; delete {other}"
+    else => "check {other}; absent orders/{rng.below(3)}"
+  }
+}
+
+test "checks match the model" (seed: Int, nodes: Nodes, weather: Weather) {
+  var rng = random.new(seed)
+  var script = "nodes {nodes}\ntable items stock:number code:unique\ntable orders\n"
+  script.add(random_lines(edit rng, nodes, weather, checking_statements))
   expect_correct_run(script, weather.settings(seed))
 }
 

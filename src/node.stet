@@ -1,10 +1,10 @@
 // All the rules that one node follows. It uses no clock or network: whoever drives it passes in
 // requests, messages and ticks, and calls `advance` after each to see what comes of it.
-import ./certifier { Verdict, WriteSet, is_real, is_unopposed }
+import ./certifier { Verdict, WriteSet, is_real, is_stale, is_unopposed }
 import ./conflicts
 import ./replica { Replica }
 import ./stream { Mesh, Stream, Submission }
-import ./transaction { Transaction, are_made_by, is_deserved }
+import ./transaction { Transaction, are_made_by, is_deserved, rows_checked_by }
 
 part proofs/cluster, proofs/rulings, proofs/horizons, proofs/verdicts
 
@@ -78,6 +78,7 @@ pub fn Node.begin(edit self, request: Transaction) {
       and write_set.name == request.name
       and write_set.snapshot == @replica.certifier.commits
       and are_made_by(write_set.changes, request.statements, @replica.database)
+      and write_set.checked == rows_checked_by(request.statements)
   }
 
   claim if fails refusal {

@@ -38,7 +38,12 @@ pub spec fn Replica.is_safe(self, candidate: WriteSet) -> Bool {
 pub fn Replica.begin(self, request: Transaction) -> WriteSet {
   claim if succeeds { result.snapshot == @certifier.commits and @is_safe(result) }
 
-  WriteSet { name: request.name, snapshot: @certifier.commits, changes: request.run(@database) }
+  WriteSet {
+    name: request.name,
+    snapshot: @certifier.commits,
+    changes: request.run(@database),
+    checked: request.checked_rows(),
+  }
 }
 
 pub fn Replica.certify(edit self, candidate: WriteSet) -> Verdict uses nothing {

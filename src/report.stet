@@ -52,6 +52,7 @@ fn verdict_text(who: Str, verdict: Verdict) -> Text {
   match verdict {
     :commit => "commit  {who}"
     :conflict(conflict) => "abort   {who}: {conflict_text(conflict)}"
+    :stale_check(winner) => "abort   {who}: {winner.row} was checked, but {winner.name} wrote it"
     :too_old => "abort   {who}: it began before the oldest history"
   }
 }

@@ -48,6 +48,15 @@ pub fn Transaction.run(self, database: Database) -> Changes {
   changes
 }
 
+// The row of each `check` and `absent`, in order.
+pub fn Transaction.checked_rows(self) -> List<RowId> {
+  claim result == rows_checked_by(@statements)
+
+  @statements
+    .filter(statement => statement.action is :check(_) | :absent)
+    .map(statement => statement.row)
+}
+
 // Returns none for a check that passes.
 fn Statement.change(self, take before: Row?) -> Change? {
   claim if succeeds {

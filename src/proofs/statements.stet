@@ -41,6 +41,10 @@ spec fn first_unmet(id: RowId, row: [Cell], conditions: [Condition]) -> Refusal?
 
 spec fn Statement.is_write(self) -> Bool { @action is :insert(_) | :update(_) | :delete }
 
+pub spec fn rows_checked_by(statements: [Statement]) -> [RowId] {
+  statements.filter(statement => not statement.is_write()).map(statement => statement.row)
+}
+
 spec fn Statement.applied_to(self, before: Row?) -> Row? {
   match @action {
     :insert(row) => row

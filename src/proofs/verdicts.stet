@@ -34,6 +34,7 @@ spec fn is_right(ruling: Ruling, submission: Submission<Entry>, winners: [WriteS
     and match verdict {
       :commit => is_unopposed(winners, candidate)
       :conflict(conflict) => is_real(winners, candidate, conflict)
+      :stale_check(winner) => is_stale(winners, candidate, winner)
       :too_old => false
     }
 }
