@@ -7,6 +7,7 @@ import ./network { Settings }
 import ./report
 import ./scenario { InvalidLine }
 import ./simulation
+import ./tries { Retries }
 import ./workload { Shape }
 
 // Simulates database nodes that all accept writes, and prints each transaction's verdict.
@@ -19,6 +20,7 @@ data Run {
   delay: network.Delay = 10,     // the longest that a message takes
   loss: network.Loss = 0,        // how many messages are lost
   repeats: network.Percent = 0,  // how many messages are sent twice
+  retries: Retries = 0,          // how many more tries an aborted transaction gets
   each_node: Bool,               // print every node's verdicts
   rows: Bool,                    // print the final rows
 }
@@ -26,7 +28,10 @@ data Run {
 Command is cli.Cli
 
 Run is cli.Cli {
-  delay as "--delay MS", loss as "--loss PERCENT", repeats as "--repeats PERCENT"
+  delay as "--delay MS",
+  loss as "--loss PERCENT",
+  repeats as "--repeats PERCENT",
+  retries as "--retries N"
 }
 
 fn print_lines(lines: [Text]) {
@@ -42,7 +47,7 @@ fn play(script: Str, options: Run) {
     repeats: options.repeats,
   }
 
-  outcome = simulation.run(plan, settings)
+  outcome = simulation.run(plan, settings, options.retries)
   print_lines(report.timeline(plan, outcome, options.each_node))
   if audit.find_breach(plan, outcome) is some(breach) { fail breach }
 
@@ -52,7 +57,7 @@ fn play(script: Str, options: Run) {
   }
 
   Console.print("")
-  print_lines(report.summary(outcome))
+  print_lines(report.summary(outcome, options.retries))
 }
 
 fn read_script(file: cli.File?) -> Text {

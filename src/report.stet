@@ -6,6 +6,7 @@ import ./scenario { Scenario, node_name }
 import ./schema { Schema }
 import ./simulation { Event, Outcome }
 import ./transaction { Condition, Refusal }
+import ./tries { Retries, is_retry }
 
 // A line for each event. Unless `each_node` is set, a ruling is shown once, when the first node
 // reaches it.
@@ -98,13 +99,32 @@ pub fn final_rows(plan: Scenario, outcome: Outcome) -> List<Text> {
   rows.map(entry => plan.schema.row_text(entry.key, entry.value))
 }
 
-pub fn summary(outcome: Outcome) -> List<Text> {
-  committed = outcome.nodes[0].replica.certifier.commits
-  certified = outcome.records.count(record => record.event is :ruled(0, :certified(_, _, _, _)))
-  refused = outcome.records.count(record => record.event is :refused(_, _, _, _))
-  lost = outcome.records.count(record => record.event is :lost(_, _))
-  [
-    "{committed} committed, {certified - committed} aborted, {refused} refused, {lost} lost.",
+pub fn summary(outcome: Outcome, retries: Retries) -> List<Text> {
+  var committed = 0, aborted = 0, refused = 0, lost = 0, retried = 0, committed_retries = 0
+  for record in outcome.records {
+    (name, ending) = record.event.ending() else continue
+    match ending {
+      :committed => committed += 1
+      :aborted => aborted += 1
+      :refused => refused += 1
+      :lost => lost += 1
+    }
+
+    if is_retry(name) {
+      retried += 1
+      if ending is :committed { committed_retries += 1 }
+    }
+  }
+
+  // A transaction counts by its last try, and each retry follows an abort that wasn't the last.
+  var lines: List<Text> = [
+    "{committed} committed, {aborted - retried} aborted, {refused} refused, {lost} lost.",
+  ]
+  if retries > 0 {
+    lines.push("Retries: {retried} made, {committed_retries} committed.")
+  }
+
+  lines + [
     "The network dropped {outcome.network.lost} of {outcome.network.sent} messages.",
     "Every node reached the same verdicts, and has the same rows.",
   ]

@@ -1,8 +1,9 @@
 // Plays a scenario on simulated nodes, in simulated time, until nothing is left to happen.
 import ./network { Network, Settings }
 import ./node { Message, Node, Ruling }
-import ./scenario { Activity, Scenario }
+import ./scenario { Activity, Scenario, Step }
 import ./transaction { Refusal, Transaction }
+import ./tries { Retries, try_name }
 
 // How long nodes that a fault has left stuck go on resending and campaigning.
 const ticks_per_fault = 1000
@@ -19,7 +20,28 @@ pub type Event =
   | isolated(nodes: List<Size>)
   | rejoined(nodes: List<Size>)
 
-type Task = start(step: Size) | finish(step: Size) | arrive(Message) | tick
+pub type Ending = committed | aborted | refused | lost
+
+// The try that this event ends, and how. Of the nodes' verdicts, only the first node's counts.
+pub fn Event.ending(self) -> (Str, Ending)? {
+  match self {
+    :ruled(0, :certified(name, _, _, :commit)) => (name, :committed)
+    :ruled(0, :certified(name, _, _, _)) => (name, :aborted)
+    :refused(_, name, _, _) => (name, :refused)
+    :lost(_, name) => (name, :lost)
+    else => none
+  }
+}
+
+type Task =
+  | start(step: Size)
+  | finish(step: Size)
+  | submit_retry(node: Size, name: Text)
+  | arrive(Message)
+  | tick
+
+// One try at the transaction in a step.
+data Attempt { step: Size, number: Size }
 
 // Tasks that are due together run in the order that they were scheduled.
 data Scheduled { time: Int, order: Size, task: Task }
@@ -27,6 +49,9 @@ data Scheduled { time: Int, order: Size, task: Task }
 fn is_sooner(a: Scheduled, b: Scheduled) -> Bool { (a.time, a.order) < (b.time, b.order) }
 
 type Cluster {
+  steps: [Step],
+  retries: Retries,
+  retriable: Map<Text, Attempt> = Map(),  // The tries that get another if they're aborted.
   nodes: List<Node>,
   outages: List<Size>,  // How many crashes each node is in, since they may overlap.
   network: Network,
@@ -38,8 +63,10 @@ type Cluster {
   records: List<Record> = [],
 }
 
-pub fn run(plan: Scenario, settings: Settings) -> Outcome uses nothing {
+pub fn run(plan: Scenario, settings: Settings, retries: Retries = 0) -> Outcome uses nothing {
   var cluster = Cluster {
+    steps: plan.steps,
+    retries,
     nodes: List.filled_by(plan.nodes, id => Node.new(id, plan.nodes)),
     outages: List.filled(plan.nodes, 0),
     network: Network.new(settings),
@@ -48,6 +75,9 @@ pub fn run(plan: Scenario, settings: Settings) -> Outcome uses nothing {
   for index, step in plan.steps {
     cluster.schedule(step.start, :start(index))
     cluster.schedule(step.start + step.duration, :finish(index))
+    if step.activity is :run(_, request) {
+      cluster.allow_retry(request.name, Attempt { step: index, number: 1 })
+    }
   }
 
   while cluster.agenda.pop(is_sooner) is some(next) {
@@ -55,6 +85,7 @@ pub fn run(plan: Scenario, settings: Settings) -> Outcome uses nothing {
     match take next.task {
       :start(step) => cluster.start(plan.steps[step].activity)
       :finish(step) => cluster.finish(plan.steps[step].activity)
+      :submit_retry(id, name) => cluster.submit(id, name)
       :arrive(message) => cluster.arrive(message)
       :tick => cluster.tick()
     }
@@ -94,7 +125,7 @@ fn Cluster.start(edit self, activity: Activity) {
 fn Cluster.finish(edit self, activity: Activity) {
   if activity is not :run(_, _) { @ticks_since_fault = 0 }
   match activity {
-    :run(id, request) => if @nodes[id].submit(request.name) { @advance(id) }
+    :run(id, request) => @submit(id, request.name)
     :crash(ids) => for id in ids {
       @outages[id] -= 1
       if not @is_up(id) { continue }
@@ -114,6 +145,26 @@ fn Cluster.begin(edit self, id: Size, request: Transaction) {
   @nodes[id].begin(request) catch refusal {
     @record(:refused(id, request.name, @nodes[id].replica.certifier.commits, refusal))
   }
+}
+
+fn Cluster.submit(edit self, id: Size, name: Str) {
+  if @nodes[id].submit(name) { @advance(id) }
+}
+
+fn Cluster.allow_retry(edit self, name: Str, attempt: Attempt) {
+  if attempt.number <= @retries { @retriable[name] = attempt }
+}
+
+// Begins the next try of a transaction that this node has just seen aborted, if it has one left.
+fn Cluster.retry(edit self, id: Size, aborted: Str) {
+  last = @retriable.swap_remove(aborted) else return
+  step = @steps[last.step]
+  :run(_, request) = step.activity else panic("only a transaction is tried")
+  next = Attempt { ..last, number: last.number + 1 }
+  name = try_name(request.name, next.number)
+  @allow_retry(name, next)
+  @begin(id, Transaction { ..request, name })
+  @schedule(@now + step.duration, :submit_retry(id, name))
 }
 
 fn Cluster.crash(edit self, id: Size) {
@@ -161,6 +212,13 @@ fn Cluster.advance(edit self, id: Size) {
   for ruling in output.rulings { @record(:ruled(id, ruling)) }
   for message in output.messages {
     for delay in @network.delays() { @schedule(@now + delay, :arrive(message)) }
+  }
+
+  // The copy already has all these rulings, so a retry's line has to come after all of theirs.
+  for ruling in output.rulings {
+    if ruling is :certified(name, origin, _, verdict) and origin == id and verdict is not :commit {
+      @retry(id, name)
+    }
   }
 
   @wind_clock()

@@ -1,5 +1,5 @@
-fn play(script: Str, settings: Settings = Settings {}) -> Outcome {
-  run(scenario.parse("table users email:unique\n{script}"), settings)
+fn play(script: Str, settings: Settings = Settings {}, retries: Retries = 0) -> Outcome {
+  run(scenario.parse("table users email:unique\n{script}"), settings, retries)
 }
 
 // The time, the name and whether it committed, for each of a node's verdicts.
@@ -59,4 +59,30 @@ test "a fault that lasts as long as it can is played to its end" {
   outcome = play("at 0 {fault} for 4294967295\nat 5 run a on n2: insert users/1")
   expect outcome.verdicts(0) is [(time, "a", true)] and 4_294_967_295 <= time < 4_294_967_495
   expect outcome.network.sent < 10_000
+}
+
+test "a node that's away for an abort retries when it catches up" {
+  // n1 gets the loser from n3 at 51, and n3 is gone before it can hear the verdict.
+  script = """
+    at 0 run setup on n1: insert users/1
+    at 20 run loser on n3 for 30: update users/1 email=b
+    at 20 run winner on n1: update users/1 email=a
+    at 52 {each("crash", "isolate")} n3 for 1000
+    """
+  outcome = play(script, Settings { max_delay: 1 }, retries: 1)
+  expect outcome.verdicts(0) is [_, _, (aborted, "loser", false), (_, "loser#2", true)]
+    and aborted < 60
+  expect outcome.verdicts(2) is [_, _, (heard, "loser", false), (committed, "loser#2", true)]
+    and heard >= 1052
+    and heard + 30 < committed < heard + 40
+}
+
+test "the last of 101 tries commits, and a 102nd is never made" {
+  var script = "nodes 1\nat 0 run setup on n1: insert users/1\n"
+  for number in 1..=102 {
+    script.add("at 1 run t{number} on n1 for 4294967295: update users/1\n")
+  }
+
+  expect play(script, retries: 100).verdicts(0).last_items(2)
+    == [(1 + 101 * 4_294_967_295, "t101#101", true), (1 + 101 * 4_294_967_295, "t102#101", false)]
 }

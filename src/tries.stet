@@ -1,0 +1,10 @@
+// How often an aborted transaction may run again, and what its tries are called.
+
+pub type Retries = Int where 0 <= it <= 100
+
+// Tries count from 1. A scenario can't put a # in a name, so no two tries share one.
+pub fn try_name(transaction: Str, number: Int) -> Text {
+  if number == 1 { transaction } else { "{transaction}#{number}" }
+}
+
+pub fn is_retry(name: Str) -> Bool { name.has('#') }
