@@ -2,13 +2,19 @@
 // transaction is accounted for.
 import ./node { Ruling }
 import ./scenario { Scenario }
-import ./simulation { Outcome }
+import ./simulation { Ending, Outcome }
+import ./tries { Retries, try_name }
 
 pub type Breach =
   | different_rulings(node: Size)
   | different_rows(node: Size)
   | wrong_ending_count(name: Text, count: Int)
   | pruned_too_soon(name: Text)
+  | missing_retry(name: Text)
+  | extra_try(name: Text)
+
+// How many times a try ended, and how it first did.
+data Tally { count: Int, ending: Ending }
 
 pub fn rulings_by(outcome: Outcome, id: Size) -> List<Ruling> {
   outcome.records.filter_map(record => match record.event {
@@ -17,7 +23,7 @@ pub fn rulings_by(outcome: Outcome, id: Size) -> List<Ruling> {
   })
 }
 
-pub fn find_breach(plan: Scenario, outcome: Outcome) -> Breach? {
+pub fn find_breach(plan: Scenario, outcome: Outcome, retries: Retries = 0) -> Breach? {
   rulings = rulings_by(outcome, 0)
   rows = outcome.nodes[0].replica.database.store.rows
   for id in 1..outcome.nodes.size {
@@ -25,20 +31,30 @@ pub fn find_breach(plan: Scenario, outcome: Outcome) -> Breach? {
     if outcome.nodes[id].replica.database.store.rows != rows { return :different_rows(id) }
   }
 
-  var endings = Map<Text, Int>()
+  var tallies = Map<Text, Tally>()
   for record in outcome.records {
-    match record.event {
-      :ruled(_, :certified(name, _, _, :too_old)) => return :pruned_too_soon(name)
-      :ruled(0, :certified(name, _, _, _)) | :refused(_, name, _, _) | :lost(_, name) =>
-        endings.increment(name)
-      else => {}
-    }
+    if record.event is :ruled(_, :certified(name, _, _, :too_old)) { return :pruned_too_soon(name) }
+    (name, ending) = record.event.ending() else continue
+    tallies.get_or_insert(name, Tally { count: 0, ending }).count += 1
   }
 
   for step in plan.steps {
     :run(_, request) = step.activity else continue
-    count = endings.get(request.name) else 0
-    if count != 1 { return :wrong_ending_count(request.name, count) }
+    if remove_tries(edit tallies, request.name, retries) is some(breach) { return breach }
+  }
+
+  for name, _ in tallies { return :extra_try(name) }
+  none
+}
+
+// Removes the tries that the transaction should have had, each of which has to have ended once.
+fn remove_tries(edit tallies: Map<Text, Tally>, transaction: Str, retries: Retries) -> Breach? {
+  for number in 1..=retries + 1 {
+    name = try_name(transaction, number)
+    tally = tallies.swap_remove(name)
+      else return if number == 1 { :wrong_ending_count(name, 0) } else { :missing_retry(name) }
+    if tally.count != 1 { return :wrong_ending_count(name, tally.count) }
+    if tally.ending is not :aborted { break }
   }
 
   none

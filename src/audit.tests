@@ -34,3 +34,44 @@ test "history that was pruned too soon is caught" {
 
   expect breach == :pruned_too_soon("b")
 }
+
+// With two retries, a, b#2 and c#3 commit, d#3 is aborted, e#2 is refused and f is lost.
+fn retried_breach_after(retries: Retries, tamper: fn(edit Outcome)) -> Breach? {
+  plan = scenario.parse("""
+    nodes 1
+    table t
+    at 0 run setup on n1: insert t/1
+    at 1 run a on n1 for 5: update t/1; insert t/2
+    at 1 run b on n1 for 5: update t/1
+    at 1 run c on n1 for 5: update t/1
+    at 1 run d on n1 for 5: update t/1
+    at 1 run e on n1 for 5: absent t/2
+    at 1 run f on n1 for 500: update t/1
+    at 100 crash n1
+    """)
+  var outcome = simulation.run(plan, Settings {}, 2)
+  tamper(edit outcome)
+  find_breach(plan, outcome, retries)
+}
+
+test "a try after the last is caught, however the last one ended" {
+  expect retried_breach_after(2, _ => {}) is none
+  expect retried_breach_after(1, _ => {}) is :extra_try(_)
+
+  name = each("a#2", "a#3", "b#3", "d#4", "e#3", "f#2")
+  extra = Record { time: 0, event: :ruled(0, :certified(name, 0, 0, :commit)) }
+  expect retried_breach_after(2, outcome => outcome.records.push(extra)) == :extra_try(name)
+}
+
+test "an abort with tries left has to have one more, which ends once" {
+  expect retried_breach_after(3, _ => {}) == :missing_retry("d#4")
+
+  name = each("b#2", "c#2", "d#3", "e#2")
+  expect retried_breach_after(2, outcome => outcome.records.retain(record => {
+    not (record.event.ending() is some((ended, _)) and ended == name)
+  })) == :missing_retry(name)
+
+  again = Record { time: 0, event: :lost(0, name) }
+  expect retried_breach_after(2, outcome => outcome.records.push(again))
+    == :wrong_ending_count(name, 2)
+}

@@ -49,7 +49,7 @@ fn play(script: Str, options: Run) {
 
   outcome = simulation.run(plan, settings, options.retries)
   print_lines(report.timeline(plan, outcome, options.each_node))
-  if audit.find_breach(plan, outcome) is some(breach) { fail breach }
+  if audit.find_breach(plan, outcome, options.retries) is some(breach) { fail breach }
 
   if options.rows {
     Console.print("")
