@@ -1,6 +1,7 @@
 // Replays whole runs on a plain model of the spec. The model keeps every committed state, has no
 // index, never prunes, and calls none of the nodes' code. From a run it takes only the agreed
-// order, and when each node reached each verdict. It works out the rest from the scenario.
+// order, when each node reached each verdict, and how many of those that came with an abort a retry
+// saw. It works out the rest from the scenario.
 import random
 import ./audit
 import ./network { Settings }
@@ -9,6 +10,7 @@ import ./rows { Cell, Row, RowId }
 import ./scenario { Scenario }
 import ./simulation { Outcome, Record }
 import ./transaction { Condition, Statement }
+import ./tries { Retries }
 import ./workload { Shape }
 
 type State = Map<RowId, Row>
@@ -95,7 +97,14 @@ fn after(take state: State, effect: Effect) -> State {
 type Instant = (Int, Int)
 
 data Span { start: Instant, end: Instant }
-data Request { node: Size, span: Span, statements: List<Statement> }
+
+data Request {
+  node: Size,
+  span: Span,
+  statements: List<Statement>,
+  commits_before_abort: Int? = none,  // Only a retry has this.
+}
+
 data Fault { nodes: List<Size>, span: Span }
 
 data Timetable {
@@ -123,6 +132,32 @@ fn timetable_of(plan: Scenario) -> Timetable {
   timetable
 }
 
+// Adds a try for each abort that has one left, from when its own node reaches the abort. It's
+// submitted after the lines for that time.
+fn Timetable.add_retries(edit self, plan: Scenario, outcome: Outcome, retries: Retries) {
+  var commits = List.filled(@nodes, 0)
+  for at, record in outcome.records {
+    :ruled(judge, :certified(name, _, _, verdict)) = record.event else continue
+    if verdict is :commit {
+      commits[judge] += 1
+      continue
+    }
+
+    (transaction, suffix) = name.cut('#')
+    number = suffix?.to_int() else 1
+    aborted = @requests[name]
+    if judge != aborted.node or number > retries { continue }
+
+    start = @instant_of(name, record)
+    end = (start.0 + aborted.span.end.0 - aborted.span.start.0, 2 * plan.steps.size + at)
+    @requests["{transaction}#{number + 1}"] = Request {
+      ..aborted,
+      span: Span { start, end },
+      commits_before_abort: commits[judge],
+    }
+  }
+}
+
 fn Span.covers(self, from: Instant, to: Instant) -> Bool { @start < from and to < @end }
 
 fn Timetable.is_down(self, node: Size, from: Instant, to: Instant) -> Bool {
@@ -143,13 +178,17 @@ fn Timetable.instant_of(self, name: Str, verdict: Record) -> Instant {
   if @nodes == 1 { @requests[name].span.end } else { (verdict.time, Int.max_value()) }
 }
 
-// How many commits the transaction's node had applied when it began.
-fn Timetable.snapshot(self, request: Request, outcome: Outcome) -> Int {
-  outcome.records.count(record => {
+// How many commits the try's node may have applied when it began. A first try has one answer. A
+// retry has every commit before the abort, and may have those that its node reached along with it.
+fn Timetable.snapshots(self, request: Request, outcome: Outcome) -> List<Int> {
+  most = outcome.records.count(record => {
     record.event is :ruled(judge, :certified(name, _, _, :commit))
       and judge == request.node
-      and @instant_of(name, record) < request.span.start
+      and @instant_of(name, record) <= request.span.start
   })
+
+  least = request.commits_before_abort else most
+  List.filled_by(most - least + 1, extra => least + extra)
 }
 
 // Whether most of the nodes could have heard of the transaction by this instant.
@@ -169,15 +208,15 @@ fn expect_right_verdicts(timetable: Timetable, outcome: Outcome) -> List<State> 
   var states: List<State> = [Map()]
   var commits = List<Effect>()
   for record in outcome.records {
-    :ruled(judge, :certified(name, origin, reported, verdict)) = record.event else continue
+    :ruled(judge, :certified(name, origin, snapshot, verdict)) = record.event else continue
     request = timetable.requests[name]
     instant = timetable.instant_of(name, record)
+    expect record.time == instant.0
     expect timetable.could_have_majority(request, instant)
     expect not timetable.is_down(judge, instant, instant)
     if judge != 0 { continue }
 
-    snapshot = timetable.snapshot(request, outcome)
-    expect (origin, reported) == (request.node, snapshot)
+    expect origin == request.node and timetable.snapshots(request, outcome).has(snapshot)
     effect =
       effect_of(name, request.statements, states[snapshot]) else panic("it should've been refused")
     concurrent = commits[snapshot..]
@@ -192,6 +231,9 @@ fn expect_right_verdicts(timetable: Timetable, outcome: Outcome) -> List<State> 
     } else {
       expect verdict is :commit
       states.push(after(states[commits.size], effect))
+
+      // No other try of it has taken effect.
+      expect commits.all(other => other.name.cut('#').0 != name.cut('#').0)
 
       // Run by itself at its place in the order, it passes its checks and leaves the same rows.
       expect effect_of(name, request.statements, states[commits.size])?.view == states.last()
@@ -229,18 +271,23 @@ fn endings_of(outcome: Outcome) -> Map<Text, List<Ending>> {
   endings
 }
 
-fn expect_model_agrees(plan: Scenario, outcome: Outcome) {
-  timetable = timetable_of(plan)
+fn expect_model_agrees(plan: Scenario, outcome: Outcome, retries: Retries = 0) {
+  var timetable = timetable_of(plan)
+  timetable.add_retries(plan, outcome, retries)
   states = expect_right_verdicts(timetable, outcome)
   endings = endings_of(outcome)
+  expect endings.size == timetable.requests.size
   for name, request in timetable.requests {
-    seen = states[timetable.snapshot(request, outcome)]
-    expect endings.get(name) == [expected_ending(timetable, name, seen)]
+    expect timetable.snapshots(request, outcome).any(snapshot => {
+      endings.get(name) == [expected_ending(timetable, name, states[snapshot])]
+    })
   }
 
   for record in outcome.records {
     :refused(_, name, snapshot, _) = record.event else continue
-    expect snapshot == timetable.snapshot(timetable.requests[name], outcome)
+    request = timetable.requests[name]
+    expect timetable.snapshots(request, outcome).has(snapshot)
+    expect effect_of(name, request.statements, states[snapshot]) is none
   }
 
   for node in outcome.nodes {
@@ -249,11 +296,11 @@ fn expect_model_agrees(plan: Scenario, outcome: Outcome) {
   }
 }
 
-fn expect_correct_run(script: Str, settings: Settings) {
+fn expect_correct_run(script: Str, settings: Settings, retries: Retries = 0) {
   plan = scenario.parse(script)
-  outcome = simulation.run(plan, settings)
-  expect audit.find_breach(plan, outcome) is none
-  expect_model_agrees(plan, outcome)
+  outcome = simulation.run(plan, settings, retries)
+  expect audit.find_breach(plan, outcome, retries) is none
+  expect_model_agrees(plan, outcome, retries)
 }
 
 type Nodes = u32 where 1 <= it <= 5
@@ -345,6 +392,35 @@ test "checks match the model" (seed: Int, nodes: Nodes, weather: Weather) {
   var script = "nodes {nodes}\ntable items stock:number code:unique\ntable orders\n"
   script.add(random_lines(edit rng, nodes, weather, checking_statements))
   expect_correct_run(script, weather.settings(seed))
+}
+
+type FewRetries = Int where 1 <= it <= 3
+
+test "retries match the model" (seed: Int, nodes: Nodes, weather: Weather, retries: FewRetries) {
+  var rng = random.new(seed)
+  var script = "nodes {nodes}\ntable items stock:number code:unique\ntable orders\n"
+  script.add("table t code:unique boss->t n:number\n")
+  script.add(random_lines(edit rng, nodes, weather, mixed_statements))
+  expect_correct_run(script, weather.settings(seed), retries)
+}
+
+fn mixed_statements(edit rng: random.Rng) -> Text {
+  if rng.chance(0.5) { checking_statements(edit rng) } else { crowded_statements(edit rng) }
+}
+
+// The crash comes at each millisecond from before the first try of `b` is submitted until after its
+// second has committed.
+test "a retry takes effect at most once, whenever its node crashes" {
+  nodes = each(1, 3)
+  script = """
+    nodes {nodes}
+    table t n:number
+    at 0 run setup on n1: insert t/1
+    at 20 run b on n{nodes} for {each(0, 4)}: update t/1 n+=1
+    at 20 run a on n1: update t/1 n+=10
+    at {each(20..=38)} crash n{nodes} for {each(0, 50)}
+    """
+  expect_correct_run(script, Weather.calm.settings(1), 2)
 }
 
 test "a crash loses just what it overlaps, even when they share a millisecond" {
