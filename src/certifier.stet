@@ -50,15 +50,15 @@ pub type Certifier {
 
 pub fn Certifier.new() -> Certifier { Certifier {} }
 
-// Whether nothing that has committed since the transaction began conflicts with it.
-// What the earlier ones checked doesn't count.
+// Whether nothing that has committed since the transaction began conflicts with its changes, or
+// wrote a row that it checked. What those commits checked doesn't count.
 pub spec fn is_unopposed(committed: [WriteSet], candidate: WriteSet) -> Bool {
   has_no_clash(committed, candidate)
     and every row in candidate.checked { is_unwritten(committed, candidate.snapshot, row) }
 }
 
-spec fn is_unwritten(committed: [WriteSet], since: Size, row: RowId) -> Bool {
-  every index in since..committed.size { not committed[index].changes.has(row) }
+pub spec fn is_unwritten(committed: [WriteSet], since: Int, row: RowId) -> Bool {
+  every index, commit in committed { index < since or not commit.changes.has(row) }
 }
 
 spec fn has_no_clash(committed: [WriteSet], candidate: WriteSet) -> Bool {
@@ -68,7 +68,7 @@ spec fn has_no_clash(committed: [WriteSet], candidate: WriteSet) -> Bool {
 }
 
 // Whether the winner committed after the loser began, and the two rows that are named do conflict,
-// in the way that's named.
+// in the way that's named. No later commit made the winner's touch.
 pub spec fn is_real(committed: [WriteSet], loser: WriteSet, conflict: Conflict) -> Bool {
   winner = conflict.winner
   loser.snapshot <= winner.index < committed.size
@@ -76,6 +76,11 @@ pub spec fn is_real(committed: [WriteSet], loser: WriteSet, conflict: Conflict) 
     and rows_clash(loser.changes, conflict.row, committed[winner.index].changes, winner.row)
     and makes(loser.changes, conflict.row, conflict.touch)
     and makes(committed[winner.index].changes, winner.row, conflict.touch.rival())
+    and every later in winner.index + 1..committed.size {
+      every row: RowId {
+        not makes(committed[later].changes, row, conflict.touch.rival())
+      }
+    }
 }
 
 // Whether the winner committed after the loser began, and is the latest to write the row that's
