@@ -1,9 +1,12 @@
 // The state that every node builds from the ordered stream. It depends on nothing else, so nodes
 // that have read the same entries have the same rows and history, and reach the same verdicts.
-import ./certifier { Certifier, Verdict, WriteSet, is_unopposed }
+import ./certifier { Certifier, Verdict, WriteSet, is_unopposed, is_unwritten }
+import ./conflicts
 import ./database { Database }
 import ./rows { Row, RowId }
-import ./transaction { Transaction }
+import ./transaction { Transaction, are_made_by }
+
+part proofs/serial
 
 pub type Replica {
   pub readonly database: Database,

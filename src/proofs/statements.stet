@@ -104,3 +104,56 @@ pub spec fn is_deserved(refusal: Refusal, statements: [Statement], database: Dat
     }
   }
 }
+
+// Every row that a transaction looks at is one that it submits, as changed or as checked.
+pub proof fn is_written_or_checked(
+  changes: Changes,
+  statements: [Statement],
+  database: Database,
+  statement: Statement,
+) {
+  require are_made_by(changes, statements, database), statements.has(statement)
+  claim changes.has(statement.row) or rows_checked_by(statements).has(statement.row)
+}
+
+// Statements do the same on any two copies that agree on the rows that they name.
+pub proof fn other_rows_are_ignored(
+  changes: Changes,
+  statements: [Statement],
+  first: Database,
+  second: Database,
+) {
+  require are_made_by(changes, statements, first)
+  require every statement in statements {
+    second.store.rows.get(statement.row) == first.store.rows.get(statement.row)
+  }
+
+  claim are_made_by(changes, statements, second)
+
+  prove every at in 0..statements.size { obstacle_at(statements, second, at) is none } by {
+    is_seen_alike(statements[..at], first, second, statements[at].row)
+    prove obstacle_at(statements, first, at) is none
+  }
+
+  prove every id: RowId {
+    seen_after(statements, second, id)
+      == if changes.get(id) is some(change) { change.row() } else { second.store.rows.get(id) }
+  } by {
+    is_seen_alike(statements, first, second, id)
+  }
+}
+
+proof fn is_seen_alike(statements: [Statement], first: Database, second: Database, id: RowId) {
+  decreases statements.size
+  claim if first.store.rows.get(id) == second.store.rows.get(id) {
+    seen_after(statements, first, id) == seen_after(statements, second, id)
+  }
+
+  claim if not statements.any(statement => statement.row == id) {
+    seen_after(statements, second, id) == second.store.rows.get(id)
+  }
+
+  if statements.size > 0 {
+    is_seen_alike(statements[..statements.size - 1], first, second, id)
+  }
+}
