@@ -24,14 +24,19 @@ The first prints [examples/shop.out](examples/shop.out), which has lines like th
 options always give the same run. Each command has a `--help`. The exit code is 2 for bad input, and
 1 if the nodes fail the audit that ends each run.
 
-A transaction ends in one of four ways:
+Each try at a transaction ends in one of four ways:
 
 | Word | Meaning |
 |-|-|
 | commit | It passed certification, and every node applies it. |
-| abort | One that committed after it began wrote the same row, stored the same unique value, deleted a parent that it refers to, or referred to a row that it deletes. |
+| abort | One that committed after it began wrote the same row, stored the same unique value, deleted a parent that it refers to, referred to a row that it deletes, or wrote a row that it checked. |
 | refuse | It failed against its own node's copy, and was never submitted. |
 | lose | Its node was down when it began, or crashed before it was submitted. |
+
+With `--retries N`, from 0 to 100, an aborted transaction gets up to N more tries, named `buy#2`,
+`buy#3` and so on. Each begins when its node reaches the abort, runs all the statements afresh, and
+stays open as long as the first. The summary counts a transaction once, by its last try, and then
+says how many retries were made and how many of them committed.
 
 ## Writing a scenario
 
@@ -47,14 +52,21 @@ A transaction ends in one of four ways:
     at 200 run buy on n2 for 30: insert orders/1 user=1; update users/1 credit+=-5
     at 200 run leave on n3: delete users/1
 
+    # `check` needs a row to exist and meet every condition, and `absent` needs it not to exist.
+    at 300 run pay on n1: check users/1 credit>=5 email!=null; absent orders/2; insert orders/2
+
     # Isolated nodes can only reach each other.
     at 100 isolate n4 n5 for 500
     at 700 crash n1 for 100
 
+A condition is `COLUMN=VALUE` or `COLUMN!=VALUE`, and a number column also takes `<`, `<=`, `>` and
+`>=`. A check sees the statements before it, and one that fails refuses the transaction.
+
 ## What's proved
 
 These are proved of the real node code, for any number of nodes, however messages are lost, repeated
-or reordered, and whoever crashes or tries to lead (`cluster_after`, in src/proofs/cluster.stet).
+or reordered, and whoever crashes or tries to lead (`cluster_after`, in src/proofs/cluster.stet). To a
+node, each try is a transaction of its own.
 
 - **The same verdicts.** All nodes read the same entries in the same order, and make the same
   verdicts and prunings, though some may be behind. Two that have read as far have the same rows and
@@ -64,26 +76,33 @@ or reordered, and whoever crashes or tries to lead (`cluster_after`, in src/proo
 - **No verdict without a majority.** Each entry is in a batch that was proposed, and that more than
   half of the nodes voted for, in one ballot and for one place in the log.
 - **The earlier one wins.** A transaction commits exactly when nothing that committed after it began
-  conflicts with it. The winner that an abort names is such a commit, and the two rows that it names
-  do conflict, for the reason that it gives.
+  conflicts with its changes, or wrote a row that it checked. The winner that an abort names is such
+  a commit, and the latest to touch that row or value. The rows that it names do conflict, for the
+  reason that it gives. A check is the reason only if there's no other, and then it's the first whose
+  row was written.
 - **Pruning never turns a commit into an abort, or an abort into a commit.** The rule above is
   measured against every commit ever made, and no history is pruned while a transaction needs it.
 
 These are proved of each node by itself.
 
 - **A transaction does what it says.** Its changes are just what its statements make of its node's
-  rows, each seeing the ones before it. Those changes, and the number of commits that it saw, are
-  what its node submits.
-- **A refusal is deserved.** It's for the first statement that can't be done, or else it names rows
-  that would really break a constraint, and blames the one whose change breaks it.
+  rows, each seeing the ones before it, and all its checks passed. Those changes, the rows that it
+  checked and the number of commits that it saw are what its node submits.
+- **A refusal is deserved.** It's for the first statement that can't be done, and in a check for the
+  first condition that fails. Or else it names rows that would really break a constraint, and blames
+  the one whose change breaks it.
 - **All or nothing.** A commit makes exactly the submitted changes, an abort changes nothing, and
   nothing else changes a row.
 - **A submitted transaction isn't dropped.** Its node keeps it, through any crash, until it has read
   it back from the stream.
 - **Pruned history is gone.** A node keeps no entry from a commit that it has pruned.
+- **Checks leave no history.** Every entry is for a change that a commit made.
 - **Certification keeps the constraints.** If a transaction succeeded against a copy, and that same
   copy later certifies it, it leaves no duplicate unique value and no child without a parent,
   whatever was certified or pruned in between.
+- **Commits could have run one at a time.** If a transaction began on a copy, and commits once that
+  copy has had any number of further commits, then running it at that point would have passed every
+  check and made the same changes.
 
 ### Where the proofs stop
 
@@ -92,9 +111,10 @@ These are proved of each node by itself.
 - They say that nothing wrong happens, and not that anything happens. A cluster that never decided
   anything would meet the first five.
 - They cover the steps that return, and don't rule out a panic. To compare two nodes, the proof
-  repeats a step that has returned, and assumes that it returns again. `stet prove` lists that.
+  repeats a step that has returned, and assumes that it returns again. `stet prove` lists that, and
+  the other calls that a claim takes to return.
 - They're about nodes, and not about the simulator that drives them or the text that goes in and
-  out.
+  out. It's the simulator that retries, so nothing about when it does is proved.
 
 ## What's checked as it runs
 
@@ -102,7 +122,9 @@ These are proved of each node by itself.
   broke one. That check is proved to be exact, so no committed state breaks either. That it never
   has to stop the program is only tested.
 - The audit checks that all nodes reached the same verdicts, pruned at the same points and have the
-  same rows, that each transaction ended exactly once, and that none needed pruned history.
+  same rows, that each try ended exactly once, and that none needed pruned history.
+- It also checks that an abort with tries left was followed by another, and that no try came after a
+  transaction's last. So a run in which a transaction took effect twice would fail.
 
 ## What's only tested
 
@@ -114,8 +136,12 @@ These are proved of each node by itself.
   transactions are open or waiting.
 - **The simulator.** Whole runs, with crashes, partitions and bad networks, are compared with a
   plain model that keeps every state and never prunes. It takes the agreed order and the verdicts'
-  times from the run. It works out each snapshot, each verdict, and which transactions are refused
-  or lost, and checks that no verdict comes while a majority is out of reach.
+  times from the run. It works out each first try's snapshot, each verdict, and which tries are
+  refused or lost, and checks that no verdict comes while a majority is out of reach. It also runs
+  the commits again, one at a time.
+- **Retries:** the same model works out where and when each begins, and checks that it saw every
+  commit before its abort, and that no transaction commits twice. One test crashes the node at each
+  millisecond of a retry.
 - **Text:** reading scenarios, making workloads, and the wording and counts in the output. That
   includes which columns are unique or refer to a parent, which the proofs take as given.
 
@@ -127,13 +153,14 @@ These are proved of each node by itself.
 | transaction, database, store, rows | Running a transaction against a copy, and the constraints |
 | replica, certifier, conflicts | Certifying, applying and pruning |
 | stream, paxos | The majority-ordered stream |
-| simulation, network, audit | The simulated cluster |
+| simulation, tries, network, audit | The simulated cluster, and retries |
 | main, scenario, schema, workload, report | The command |
 | proofs/cluster | The claims about all the nodes together. Start here for the proofs. |
 | proofs/agreement, order, delivery | Why Paxos gives one log, and the log one order |
 | proofs/rulings, horizons, verdicts | Why one order gives the same, right verdicts |
-| proofs/statements | What statements mean |
+| proofs/statements, serial | What statements mean, and why commits could have run one at a time |
 
 A run is held in memory, and the log is never compacted. A million transactions on five nodes take
 about a minute and 4 GB. Every node talks to every other, so messages grow with the square of the
-cluster's size, and time with nearly its cube.
+cluster's size, and time with nearly its cube. There's no limit on nodes, and too large a cluster runs
+out of memory, which exits with 102.
