@@ -132,7 +132,6 @@ pub proof fn other_rows_are_ignored(
 
   prove every at in 0..statements.size { obstacle_at(statements, second, at) is none } by {
     is_seen_alike(statements[..at], first, second, statements[at].row)
-    prove obstacle_at(statements, first, at) is none
   }
 
   prove every id: RowId {
