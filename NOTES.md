@@ -1,7 +1,13 @@
 # Notes
 
 ## Open questions
-None.
+- **What should a retry do when an earlier try, which timed out, has committed after all?** Run
+  afresh, as the timeout ticket asks, it would sell the same order twice and break rule 9. The rule
+  wins: the retry begins and is counted, but a node that has that commit refuses it, as in
+  `refuse  buy#2 on n1: buy has already committed`. An abort would break rule 5.
+- **May a transaction that only checks commit in more than one try?** For now it may, after a timeout.
+  It changes nothing, so rule 9 holds, and the summary's first line counts it once. Stopping it would
+  take an abort without a conflict, or no retry after its timeout.
 
 ## Rules that must always hold
 Each try counts as a transaction in 1 to 7.
@@ -18,7 +24,9 @@ Each try counts as a transaction in 1 to 7.
 7. Every submitted transaction gets exactly one verdict, and none without a majority.
 8. Running the committed transactions one at a time, in the agreed order, passes every check and
    gives the same rows.
-9. However often it's tried, and whatever crashes, a transaction takes effect at most once.
+9. However often it's tried, and whatever crashes or times out, a transaction takes effect at most
+   once.
+10. While it has tries left, a transaction never waits on a silent node for longer than `--timeout`.
 
 ## Other rules
 - A transaction runs all its statements at the moment that it begins. Constraints are checked after
@@ -37,9 +45,21 @@ Each try counts as a transaction in 1 to 7.
 - Deleting a parent doesn't delete its children. It's refused unless the same transaction deletes or
   moves them.
 - An aborted try can't make another one abort. With `--retries`, the next begins when its own node
-  reaches the abort, which may be later than the abort's line. A commit, a refusal or a loss is final.
+  reaches the abort, which may be later than the abort's line. A refusal or a loss starts no further
+  try, and nor does a commit.
 - A retry sees all the verdicts that its node reached together with the abort. It's submitted after
   any lines that are due in the same millisecond, so a crash then loses it.
+- A try times out if its own node has no verdict `--timeout` ms after it was submitted, even if that
+  node is down, it has no tries left, or another node's verdict is already printed. It stays
+  submitted, and may still commit. If it's aborted, that starts no further try.
+- After a timeout, the next try begins at once on the next node, and draws on `--retries` too.
+- Timeouts come last in their millisecond, in the order that the tries were submitted. So a verdict
+  then is in time, and the next try meets that millisecond's commits, crashes and restarts.
+- A retry is refused as already committed only if its statements give no other reason. On a node that
+  hasn't reached that commit, it runs, and is aborted for writing the same rows.
+- Each node remembers which transactions have changed its rows. That survives a crash, is never
+  pruned, and isn't counted in a prune line.
+- A transaction counts as committed if any try did, and otherwise by its highest-numbered try.
 - A node that stays away is never evicted. The others go on committing, but keep the history that it
   may still need.
 - A node that's cut off from the majority still accepts writes. They wait for their verdicts.
