@@ -4,7 +4,8 @@ import ./certifier { Certifier, Verdict, WriteSet, is_unopposed, is_unwritten }
 import ./conflicts
 import ./database { Database }
 import ./rows { Row, RowId }
-import ./transaction { Transaction, are_made_by }
+import ./transaction { Refusal, Transaction, are_made_by }
+import ./tries { transaction_of }
 
 part proofs/serial
 
@@ -13,6 +14,8 @@ pub type Replica {
   pub readonly certifier: Certifier,
   // For each node, the oldest snapshot that it has said it may still submit.
   pub readonly horizons: List<Size>,
+  // The transactions that have changed rows. It's never pruned, since a retry may come at any time.
+  applied: Set<Text> = Set(),
 }
   // Nothing is pruned until every node is past it.
   claim every horizon in @horizons { @certifier.floor <= horizon }
@@ -38,13 +41,19 @@ pub spec fn Replica.is_safe(self, candidate: WriteSet) -> Bool {
     and if is_unopposed(@certifier.committed, candidate) { @database.allows(candidate.changes) }
 }
 
+// A try is refused if this copy has the changes of another try of its transaction. If those come
+// later, certification lets only one of the two commit, since they write the same rows.
 pub fn Replica.begin(self, request: Transaction) -> WriteSet {
   claim if succeeds { result.snapshot == @certifier.commits and @is_safe(result) }
+
+  changes = request.run(@database)
+  original = transaction_of(request.name)
+  if @applied.has(original) { fail Refusal.already_committed(original) }
 
   WriteSet {
     name: request.name,
     snapshot: @certifier.commits,
-    changes: request.run(@database),
+    changes,
     checked: request.checked_rows(),
   }
 }
@@ -75,6 +84,7 @@ pub fn Replica.certify(edit self, candidate: WriteSet) -> Verdict uses nothing {
   // allow(slow-guard): The constraints are checked again on purpose, for the changed rows only.
   @database.commit(candidate.changes)
   @certifier.record(candidate)
+  if not candidate.changes.is_empty() { @applied.add(transaction_of(candidate.name)) }
   prove every other: WriteSet {
     if before.is_safe(other) { @is_safe(other) }
   } by {

@@ -85,6 +85,7 @@ fn refusal_text(schema: Schema, refusal: Refusal) -> Text {
     :breaks(:duplicate(value, row, holder)) => "{row} needs {value}, which is in {holder}"
     :breaks(:missing_parent(child, parent)) => "{child} refers to {parent}, which doesn't exist"
     :breaks(:has_child(parent, child)) => "{parent} is the parent of {child}"
+    :already_committed(name) => "{name} has already committed"
   }
 }
 

@@ -27,6 +27,7 @@ pub type Refusal =
   | overflow(RowId)
   | unmet(row: RowId, condition: Condition, found: Cell)
   | breaks(Violation)
+  | already_committed(transaction: Text)  // Another of its tries has taken effect.
 
 // Each statement sees the ones before it, and the constraints are checked after the last.
 pub fn Transaction.run(self, database: Database) -> Changes {

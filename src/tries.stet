@@ -8,3 +8,6 @@ pub fn try_name(transaction: Str, number: Int) -> Text {
 }
 
 pub fn is_retry(name: Str) -> Bool { name.has('#') }
+
+// The transaction that the try with this name belongs to.
+pub fn transaction_of(name: Str) -> Str { name.cut('#').0 }
