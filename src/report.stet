@@ -4,9 +4,11 @@ import ./certifier { Conflict, Verdict }
 import ./node { Ruling }
 import ./scenario { Scenario, node_name }
 import ./schema { Schema }
-import ./simulation { Event, Outcome }
+import ./simulation { Ending, Event, Outcome }
 import ./transaction { Condition, Refusal }
-import ./tries { Retries, is_retry }
+import ./tries { Retries, transaction_of, try_number }
+
+data EndedTry { number: Int, ending: Ending }
 
 // A line for each event. Unless `each_node` is set, a ruling is shown once, when the first node
 // reaches it.
@@ -100,27 +102,31 @@ pub fn final_rows(plan: Scenario, outcome: Outcome) -> List<Text> {
   rows.map(entry => plan.schema.row_text(entry.key, entry.value))
 }
 
+// A transaction counts by a try that committed, or else by its highest-numbered one. That needn't
+// be the last to end.
+fn counts_over(a: EndedTry, b: EndedTry) -> Bool {
+  (a.ending is :committed, a.number) > (b.ending is :committed, b.number)
+}
+
 pub fn summary(outcome: Outcome, retries: Retries) -> List<Text> {
-  var committed = 0, aborted = 0, refused = 0, lost = 0, retried = 0, committed_retries = 0
+  var counted = Map<Text, EndedTry>(), retried = 0, committed_retries = 0
   for record in outcome.records {
     (name, ending) = record.event.ending() else continue
-    match ending {
-      :committed => committed += 1
-      :aborted => aborted += 1
-      :refused => refused += 1
-      :lost => lost += 1
-    }
+    ended = EndedTry { number: try_number(name), ending }
+    edit chosen = counted.get_or_insert(transaction_of(name), ended)
+    if counts_over(ended, chosen) { chosen = ended }
 
-    if is_retry(name) {
+    if ended.number > 1 {
       retried += 1
       if ending is :committed { committed_retries += 1 }
     }
   }
 
-  // A transaction counts by its last try, and each retry follows an abort that wasn't the last.
-  var lines: List<Text> = [
-    "{committed} committed, {aborted - retried} aborted, {refused} refused, {lost} lost.",
-  ]
+  totals = Ending.all.map(ending => {
+    "{counted.count((_, chosen) => chosen.ending == ending)} {ending.name}"
+  })
+
+  var lines: List<Text> = ["{totals.join(", ")}."]
   if retries > 0 {
     lines.push("Retries: {retried} made, {committed_retries} committed.")
   }

@@ -7,7 +7,10 @@ pub fn try_name(transaction: Str, number: Int) -> Text {
   if number == 1 { transaction } else { "{transaction}#{number}" }
 }
 
-pub fn is_retry(name: Str) -> Bool { name.has('#') }
+pub fn try_number(name: Str) -> Int {
+  (_, some(digits)) = name.cut('#') else return 1
+  digits.to_int() else panic("only try_name puts a # in a name")
+}
 
 // The transaction that the try with this name belongs to.
 pub fn transaction_of(name: Str) -> Str { name.cut('#').0 }
