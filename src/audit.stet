@@ -31,16 +31,19 @@ pub fn find_breach(plan: Scenario, outcome: Outcome, retries: Retries = 0) -> Br
     if outcome.nodes[id].replica.database.store.rows != rows { return :different_rows(id) }
   }
 
-  var tallies = Map<Text, Tally>()
+  var tallies = Map<Text, Tally>(), timed_out = Set<Text>()
   for record in outcome.records {
     if record.event is :ruled(_, :certified(name, _, _, :too_old)) { return :pruned_too_soon(name) }
+    if record.event is :timed_out(_, name, _) { timed_out.add(name) }
     (name, ending) = record.event.ending() else continue
     tallies.get_or_insert(name, Tally { count: 0, ending }).count += 1
   }
 
   for step in plan.steps {
     :run(_, request) = step.activity else continue
-    if remove_tries(edit tallies, request.name, retries) is some(breach) { return breach }
+    if remove_tries(edit tallies, timed_out, request.name, retries) is some(breach) {
+      return breach
+    }
   }
 
   for name, _ in tallies { return :extra_try(name) }
@@ -48,13 +51,18 @@ pub fn find_breach(plan: Scenario, outcome: Outcome, retries: Retries = 0) -> Br
 }
 
 // Removes the tries that the transaction should have had, each of which has to have ended once.
-fn remove_tries(edit tallies: Map<Text, Tally>, transaction: Str, retries: Retries) -> Breach? {
+fn remove_tries(
+  edit tallies: Map<Text, Tally>,
+  timed_out: Set<Text>,
+  transaction: Str,
+  retries: Retries,
+) -> Breach? {
   for number in 1..=retries + 1 {
     name = try_name(transaction, number)
     tally = tallies.swap_remove(name)
       else return if number == 1 { :wrong_ending_count(name, 0) } else { :missing_retry(name) }
     if tally.count != 1 { return :wrong_ending_count(name, tally.count) }
-    if tally.ending is not :aborted { break }
+    if tally.ending is not :aborted and not timed_out.has(name) { break }
   }
 
   none

@@ -7,7 +7,7 @@ import ./network { Settings }
 import ./report
 import ./scenario { InvalidLine }
 import ./simulation
-import ./tries { Retries }
+import ./tries { Retries, Timeout }
 import ./workload { Shape }
 
 // Simulates database nodes that all accept writes, and prints each transaction's verdict.
@@ -20,7 +20,8 @@ data Run {
   delay: network.Delay = 10,     // the longest that a message takes
   loss: network.Loss = 0,        // how many messages are lost
   repeats: network.Percent = 0,  // how many messages are sent twice
-  retries: Retries = 0,          // how many more tries an aborted transaction gets
+  retries: Retries = 0,          // how many more tries a transaction gets after aborts and timeouts
+  timeout: Timeout?,             // how long a try waits for its node's verdict
   each_node: Bool,               // print every node's verdicts
   rows: Bool,                    // print the final rows
 }
@@ -31,7 +32,8 @@ Run is cli.Cli {
   delay as "--delay MS",
   loss as "--loss PERCENT",
   repeats as "--repeats PERCENT",
-  retries as "--retries N"
+  retries as "--retries N",
+  timeout as "--timeout MS"
 }
 
 fn print_lines(lines: [Text]) {
@@ -47,7 +49,7 @@ fn play(script: Str, options: Run) {
     repeats: options.repeats,
   }
 
-  outcome = simulation.run(plan, settings, options.retries)
+  outcome = simulation.run(plan, settings, options.retries, options.timeout)
   print_lines(report.timeline(plan, outcome, options.each_node))
   if audit.find_breach(plan, outcome, options.retries) is some(breach) { fail breach }
 

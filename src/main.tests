@@ -327,3 +327,222 @@ test "--retries is from 0 to 100" with scenarios {
     expect played.exit_code == 2 and played.stdout == "" and played.stderr.contains("retries")
   })
 }
+
+test "a try that times out is followed on the next node, and n1 follows the last" with scenarios {
+  script = """
+    table items stock:number
+    at 0 run setup on n1: insert items/pen stock=5
+    at 500 isolate n3 for 1000
+    at 603 run buy on n3 for 14: check items/pen stock>=1; update items/pen stock+=-1
+    """
+  output = """
+         4 ms  commit  setup on n1
+       119 ms  prune   history through commit 1: 1 dropped, 0 kept
+       500 ms  isolate n3
+       817 ms  timeout buy on n3: no verdict after 200 ms
+       839 ms  commit  buy#2 on n1
+      1500 ms  rejoin  n3
+      1516 ms  abort   buy on n3: items/pen was written first by buy#2
+      1602 ms  prune   history through commit 2: 1 dropped, 0 kept
+
+    items/pen stock=4
+
+    2 committed, 0 aborted, 0 refused, 0 lost.
+    Retries: 1 made, 1 committed.
+    The network dropped 357 of 728 messages.
+    Every node reached the same verdicts, and has the same rows.
+    """
+  expect_output("run --timeout 200 --retries 3 --rows", script, output)
+}
+
+test "with no tries left, a try times out and may still commit" with scenarios {
+  script = """
+    table items stock:number
+    at 0 run setup on n1: insert items/pen stock=5
+    at 500 isolate n3 for 1000
+    at 603 run buy on n3 for 14: check items/pen stock>=1; update items/pen stock+=-1
+    """
+  output = """
+         4 ms  commit  setup on n1
+       119 ms  prune   history through commit 1: 1 dropped, 0 kept
+       500 ms  isolate n3
+       817 ms  timeout buy on n3: no verdict after 200 ms
+      1500 ms  rejoin  n3
+      1504 ms  commit  buy on n3
+      1608 ms  prune   history through commit 2: 1 dropped, 0 kept
+
+    items/pen stock=4
+
+    2 committed, 0 aborted, 0 refused, 0 lost.
+    The network dropped 352 of 724 messages.
+    Every node reached the same verdicts, and has the same rows.
+    """
+  expect_output("run --timeout 200 --rows", script, output)
+}
+
+test "a transaction moves on past each silent node in turn" with scenarios {
+  script = """
+    nodes 5
+    table items stock:number
+    at 0 run setup on n1: insert items/pen stock=5
+    at 500 isolate n4 n5 for 1000
+    at 603 run buy on n4: check items/pen stock>=1; update items/pen stock+=-1
+    """
+  output = """
+         4 ms  commit  setup on n1
+       120 ms  prune   history through commit 1: 1 dropped, 0 kept
+       500 ms  isolate n4 n5
+       756 ms  timeout buy on n4: no verdict after 153 ms
+       909 ms  timeout buy#2 on n5: no verdict after 153 ms
+       920 ms  commit  buy#3 on n1
+      1500 ms  rejoin  n4 n5
+      1508 ms  abort   buy#2 on n5: items/pen was written first by buy#3
+      1508 ms  abort   buy on n4: items/pen was written first by buy#3
+      1598 ms  prune   history through commit 2: 1 dropped, 0 kept
+
+    items/pen stock=4
+
+    2 committed, 0 aborted, 0 refused, 0 lost.
+    Retries: 2 made, 1 committed.
+    The network dropped 1115 of 2580 messages.
+    Every node reached the same verdicts, and has the same rows.
+    """
+  expect_output("run --timeout 153 --retries 2 --rows", script, output)
+}
+
+test "a try times out while its node is down, and its late abort starts nothing" with scenarios {
+  script = """
+    table items stock:number
+    at 0 run setup on n1: insert items/pen stock=1
+    at 500 isolate n3 for 1000
+    at 603 run buy on n3: check items/pen stock>=1; update items/pen stock+=-1
+    at 650 crash n3 for 400
+    at 700 run rival on n2: check items/pen stock>=1; update items/pen stock+=-1
+    """
+  output = """
+         4 ms  commit  setup on n1
+       119 ms  prune   history through commit 1: 1 dropped, 0 kept
+       500 ms  isolate n3
+       650 ms  crash   n3
+       711 ms  commit  rival on n2
+       807 ms  timeout buy on n3: no verdict after 204 ms
+       807 ms  refuse  buy#2 on n1: items/pen has stock=0, which fails stock>=1
+      1050 ms  restart n3
+      1500 ms  rejoin  n3
+      1508 ms  abort   buy on n3: items/pen was written first by rival
+      1596 ms  prune   history through commit 2: 1 dropped, 0 kept
+
+    items/pen stock=0
+
+    2 committed, 0 aborted, 1 refused, 0 lost.
+    Retries: 1 made, 0 committed.
+    The network dropped 214 of 514 messages.
+    Every node reached the same verdicts, and has the same rows.
+    """
+  expect_output("run --timeout 204 --retries 2 --rows", script, output)
+}
+
+test "a retry is lost if the next node is down, and the first try's commit still counts"
+    with scenarios {
+  script = """
+    nodes 5
+    table items stock:number
+    at 0 run setup on n1: insert items/pen stock=5
+    at 500 isolate n3 for 1000
+    at 603 run buy on n3: check items/pen stock>=1; update items/pen stock+=-1
+    at 700 crash n4 for 300
+    """
+  output = """
+         4 ms  commit  setup on n1
+       120 ms  prune   history through commit 1: 1 dropped, 0 kept
+       500 ms  isolate n3
+       700 ms  crash   n4
+       807 ms  timeout buy on n3: no verdict after 204 ms
+       807 ms  lose    buy#2 on n4: the node is down
+      1000 ms  restart n4
+      1500 ms  rejoin  n3
+      1514 ms  commit  buy on n3
+      1601 ms  prune   history through commit 2: 1 dropped, 0 kept
+
+    items/pen stock=4
+
+    2 committed, 0 aborted, 0 refused, 0 lost.
+    Retries: 1 made, 0 committed.
+    The network dropped 683 of 2436 messages.
+    Every node reached the same verdicts, and has the same rows.
+    """
+  expect_output("run --timeout 204 --retries 2 --rows", script, output)
+}
+
+test "the timeout counts from when a try is submitted" with scenarios {
+  script = """
+    table items stock:number
+    at 0 run setup on n1: insert items/pen stock=5
+    at 603 run buy on n3 for 14: check items/pen stock>=1; update items/pen stock+=-1
+    """
+  output = """
+         4 ms  commit  setup on n1
+       119 ms  prune   history through commit 1: 1 dropped, 0 kept
+       621 ms  commit  buy on n3
+       707 ms  prune   history through commit 2: 1 dropped, 0 kept
+
+    items/pen stock=4
+
+    2 committed, 0 aborted, 0 refused, 0 lost.
+    Retries: 0 made, 0 committed.
+    The network dropped 0 of 174 messages.
+    Every node reached the same verdicts, and has the same rows.
+    """
+  expect_output("run --timeout 7 --retries 1 --rows", script, output)
+}
+
+test "after a timeout and then an abort, the next try stays on the aborted try's node"
+    with scenarios {
+  script = """
+    table items stock:number
+    at 0 run setup on n1: insert items/pen stock=5
+    at 500 isolate n3 for 1000
+    at 603 run buy on n3 for 34: check items/pen stock>=1; update items/pen stock+=-1
+    at 842 run rival on n2: check items/pen stock>=1; update items/pen stock+=-1
+    """
+  output = """
+         4 ms  commit  setup on n1
+       119 ms  prune   history through commit 1: 1 dropped, 0 kept
+       500 ms  isolate n3
+       840 ms  timeout buy on n3: no verdict after 203 ms
+       856 ms  commit  rival on n2
+       875 ms  abort   buy#2 on n1: items/pen was written first by rival
+       920 ms  commit  buy#3 on n1
+      1500 ms  rejoin  n3
+      1514 ms  abort   buy on n3: items/pen was written first by buy#3
+      1524 ms  prune   history through commit 3: 1 dropped, 0 kept
+
+    items/pen stock=3
+
+    3 committed, 0 aborted, 0 refused, 0 lost.
+    Retries: 2 made, 1 committed.
+    The network dropped 359 of 684 messages.
+    Every node reached the same verdicts, and has the same rows.
+    """
+  expect_output("run --timeout 203 --retries 2 --rows", script, output)
+}
+
+test "--timeout is from 1 to 4,294,967,295" with scenarios {
+  with_tool(() => {
+    expect run_command("run shop.txt --timeout 1").exit_code == 0
+    expect run_command("run shop.txt --rows --timeout 4294967295")
+      == CommandResult { stdout: shop_output }
+    invalid = each("0", "4294967296", "-1", "1.5", "200ms")
+    played = run_command("run --timeout {invalid}", input: "table items stock:number\n")
+    expect played.exit_code == 2 and played.stdout == "" and played.stderr.contains("timeout")
+  })
+}
+
+test "--each-node prints a timeout once, as it is" with scenarios {
+  with_tool(() => {
+    script = "table t\nat 0 isolate n3 for 500\nat 10 run a on n3: insert t/1"
+    output = run_command("run --timeout 200 --each-node", input: script).stdout
+    expect output.lines().filter(line => line.contains("timeout"))
+      == ["   210 ms  timeout a on n3: no verdict after 200 ms"]
+  })
+}

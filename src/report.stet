@@ -36,6 +36,8 @@ fn event_text(schema: Schema, event: Event) -> Text {
     :refused(id, name, _, refusal) =>
       "refuse  {name} on {node_name(id)}: {refusal_text(schema, refusal)}"
     :lost(id, name) => "lose    {name} on {node_name(id)}: the node is down"
+    :timed_out(id, name, waited) =>
+      "timeout {name} on {node_name(id)}: no verdict after {waited} ms"
     :crashed(id) => "crash   {node_name(id)}"
     :restarted(id) => "restart {node_name(id)}"
     :isolated(ids) => "isolate {ids.map(node_name).join(" ")}"
@@ -143,7 +145,7 @@ pub fn breach_text(breach: Breach) -> Text {
     :different_rows(id) => "n1 and {node_name(id)} have different rows"
     :wrong_ending_count(name, count) => "{name} ended {count} times"
     :pruned_too_soon(name) => "history that {name} needed was pruned"
-    :missing_retry(name) => "{name} was due after an abort, but never ended"
+    :missing_retry(name) => "{name} was due after an abort or a timeout, but never ended"
     :extra_try(name) => "{name} came after its transaction's last try"
   }
 }

@@ -3,7 +3,7 @@ import ./network { Network, Settings }
 import ./node { Message, Node, Ruling }
 import ./scenario { Activity, Scenario, Step }
 import ./transaction { Refusal, Transaction }
-import ./tries { Retries, try_name }
+import ./tries { Retries, Timeout, try_name }
 
 // How long nodes that a fault has left stuck go on resending and campaigning.
 const ticks_per_fault = 1000
@@ -15,6 +15,7 @@ pub type Event =
   | ruled(node: Size, ruling: Ruling)
   | refused(node: Size, name: Text, snapshot: Size, refusal: Refusal)
   | lost(node: Size, name: Text)  // Its node was down at some point before it was submitted.
+  | timed_out(node: Size, name: Text, waited: Timeout)  // It still ends with a verdict, later.
   | crashed(node: Size)
   | restarted(node: Size)
   | isolated(nodes: List<Size>)
@@ -37,21 +38,27 @@ type Task =
   | start(step: Size)
   | finish(step: Size)
   | submit_retry(node: Size, name: Text)
+  | time_out(node: Size, name: Text, waited: Timeout)
   | arrive(Message)
   | tick
 
 // One try at the transaction in a step.
 data Attempt { step: Size, number: Size }
 
-// Tasks that are due together run in the order that they were scheduled.
 data Scheduled { time: Int, order: Size, task: Task }
 
-fn is_sooner(a: Scheduled, b: Scheduled) -> Bool { (a.time, a.order) < (b.time, b.order) }
+// Tasks that are due together run in the order that they were scheduled, except that timeouts come
+// last, so that a verdict in the same millisecond is in time.
+fn is_sooner(a: Scheduled, b: Scheduled) -> Bool {
+  (a.time, a.task is :time_out(_, _, _), a.order) < (b.time, b.task is :time_out(_, _, _), b.order)
+}
 
 type Cluster {
   steps: [Step],
   retries: Retries,
-  retriable: Map<Text, Attempt> = Map(),  // The tries that get another if they're aborted.
+  timeout: Timeout?,
+  retriable: Map<Text, Attempt> = Map(),  // The tries that get another if they abort or time out.
+  awaited: Set<Text> = Set(),             // The submitted tries that can still time out.
   nodes: List<Node>,
   outages: List<Size>,  // How many crashes each node is in, since they may overlap.
   network: Network,
@@ -63,10 +70,16 @@ type Cluster {
   records: List<Record> = [],
 }
 
-pub fn run(plan: Scenario, settings: Settings, retries: Retries = 0) -> Outcome uses nothing {
+pub fn run(
+  plan: Scenario,
+  settings: Settings,
+  retries: Retries = 0,
+  timeout: Timeout? = none,
+) -> Outcome uses nothing {
   var cluster = Cluster {
     steps: plan.steps,
     retries,
+    timeout,
     nodes: List.filled_by(plan.nodes, id => Node.new(id, plan.nodes)),
     outages: List.filled(plan.nodes, 0),
     network: Network.new(settings),
@@ -86,6 +99,7 @@ pub fn run(plan: Scenario, settings: Settings, retries: Retries = 0) -> Outcome 
       :start(step) => cluster.start(plan.steps[step].activity)
       :finish(step) => cluster.finish(plan.steps[step].activity)
       :submit_retry(id, name) => cluster.submit(id, name)
+      :time_out(id, name, waited) => cluster.time_out(id, name, waited)
       :arrive(message) => cluster.arrive(message)
       :tick => cluster.tick()
     }
@@ -148,16 +162,30 @@ fn Cluster.begin(edit self, id: Size, request: Transaction) {
 }
 
 fn Cluster.submit(edit self, id: Size, name: Str) {
-  if @nodes[id].submit(name) { @advance(id) }
+  if not @nodes[id].submit(name) { return }
+  if @timeout is some(limit) {
+    @awaited.add(name)
+    @schedule(@now + limit, :time_out(id, name, limit))
+  }
+
+  @advance(id)
+}
+
+// The try stays submitted, and may yet commit. It's the nodes that keep the next one from taking
+// effect as well.
+fn Cluster.time_out(edit self, id: Size, name: Str, waited: Timeout) {
+  if not @awaited.swap_remove(name) { return }
+  @record(:timed_out(id, name, waited))
+  @retry((id + 1) % @nodes.size, name)
 }
 
 fn Cluster.allow_retry(edit self, name: Str, attempt: Attempt) {
   if attempt.number <= @retries { @retriable[name] = attempt }
 }
 
-// Begins the next try of a transaction that this node has just seen aborted, if it has one left.
-fn Cluster.retry(edit self, id: Size, aborted: Str) {
-  last = @retriable.swap_remove(aborted) else return
+// Begins the try after `previous` on this node, unless none is left or it has begun already.
+fn Cluster.retry(edit self, id: Size, previous: Str) {
+  last = @retriable.swap_remove(previous) else return
   step = @steps[last.step]
   :run(_, request) = step.activity else panic("only a transaction is tried")
   next = Attempt { ..last, number: last.number + 1 }
@@ -216,8 +244,9 @@ fn Cluster.advance(edit self, id: Size) {
 
   // The copy already has all these rulings, so a retry's line has to come after all of theirs.
   for ruling in output.rulings {
-    if ruling is :certified(name, origin, _, verdict) and origin == id and verdict is not :commit {
-      @retry(id, name)
+    if ruling is :certified(name, origin, _, verdict) and origin == id {
+      @awaited.swap_remove(name)
+      if verdict is not :commit { @retry(id, name) }
     }
   }
 

@@ -1,6 +1,7 @@
-// How often an aborted transaction may run again, and what its tries are called.
+// How often a transaction may run again, how long each try waits, and what the tries are called.
 
 pub type Retries = Int where 0 <= it <= 100
+pub type Timeout = Int where 1 <= it <= 4_294_967_295  // In milliseconds.
 
 // Tries count from 1. A scenario can't put a # in a name, so no two tries share one.
 pub fn try_name(transaction: Str, number: Int) -> Text {
