@@ -3,6 +3,7 @@
 import ./node { Ruling }
 import ./scenario { Scenario }
 import ./simulation { Ending, Outcome }
+import ./transaction { Transaction }
 import ./tries { Retries, try_name }
 
 pub type Breach =
@@ -12,6 +13,7 @@ pub type Breach =
   | pruned_too_soon(name: Text)
   | missing_retry(name: Text)
   | extra_try(name: Text)
+  | took_effect_twice(name: Text)
 
 // How many times a try ended, and how it first did.
 data Tally { count: Int, ending: Ending }
@@ -41,9 +43,7 @@ pub fn find_breach(plan: Scenario, outcome: Outcome, retries: Retries = 0) -> Br
 
   for step in plan.steps {
     :run(_, request) = step.activity else continue
-    if remove_tries(edit tallies, timed_out, request.name, retries) is some(breach) {
-      return breach
-    }
+    if remove_tries(edit tallies, timed_out, request, retries) is some(breach) { return breach }
   }
 
   for name, _ in tallies { return :extra_try(name) }
@@ -54,14 +54,17 @@ pub fn find_breach(plan: Scenario, outcome: Outcome, retries: Retries = 0) -> Br
 fn remove_tries(
   edit tallies: Map<Text, Tally>,
   timed_out: Set<Text>,
-  transaction: Str,
+  request: Transaction,
   retries: Retries,
 ) -> Breach? {
+  var commits = 0
   for number in 1..=retries + 1 {
-    name = try_name(transaction, number)
+    name = try_name(request.name, number)
     tally = tallies.swap_remove(name)
       else return if number == 1 { :wrong_ending_count(name, 0) } else { :missing_retry(name) }
     if tally.count != 1 { return :wrong_ending_count(name, tally.count) }
+    if tally.ending is :committed { commits += 1 }
+    if commits > 1 and not request.only_checks() { return :took_effect_twice(request.name) }
     if tally.ending is not :aborted and not timed_out.has(name) { break }
   }
 

@@ -75,3 +75,48 @@ test "an abort with tries left has to have one more, which ends once" {
   expect retried_breach_after(2, outcome => outcome.records.push(again))
     == :wrong_ending_count(name, 2)
 }
+
+// The first try commits, but its node is cut off before it hears so, and it times out.
+fn timed_out_breach_after(statement: Str, tamper: fn(edit Outcome)) -> Breach? {
+  plan = scenario.parse("""
+    table t
+    at 0 run setup on n1: insert t/1
+    at 50 run a on n3: {statement}
+    at 52 isolate n3 for 500
+    """)
+  var outcome = simulation.run(plan, Settings { max_delay: 1 }, 2, 100)
+  tamper(edit outcome)
+  find_breach(plan, outcome, 2)
+}
+
+fn forget(edit outcome: Outcome, name: Str) {
+  outcome.records.retain(record => match record.event {
+    :ruled(_, :certified(ended, _, _, _)) | :refused(_, ended, _, _) => ended != name
+    else => true
+  })
+}
+
+test "a timeout with tries left is followed by just one more" {
+  statement = each("update t/1", "check t/1")
+  expect timed_out_breach_after(statement, _ => {}) is none
+  expect timed_out_breach_after(statement, outcome => forget(edit outcome, "a#2"))
+    == :missing_retry("a#2")
+  expect timed_out_breach_after(statement, outcome => {
+    outcome.records.retain(record => record.event is not :timed_out(_, _, _))
+  }) == :extra_try("a#2")
+
+  extra = Record { time: 0, event: :lost(0, "a#3") }
+  expect timed_out_breach_after(statement, outcome => outcome.records.push(extra))
+    == :extra_try("a#3")
+}
+
+test "a transaction that takes effect twice is caught" {
+  breach = timed_out_breach_after("check t/1; update t/1", outcome => {
+    forget(edit outcome, "a#2")
+    for id in 0..3 {
+      outcome.records.push(Record { time: 0, event: :ruled(id, :certified("a#2", 0, 2, :commit)) })
+    }
+  })
+
+  expect breach == :took_effect_twice("a")
+}

@@ -147,5 +147,6 @@ pub fn breach_text(breach: Breach) -> Text {
     :pruned_too_soon(name) => "history that {name} needed was pruned"
     :missing_retry(name) => "{name} was due after an abort or a timeout, but never ended"
     :extra_try(name) => "{name} came after its transaction's last try"
+    :took_effect_twice(name) => "{name} took effect more than once"
   }
 }

@@ -58,6 +58,10 @@ pub fn Transaction.checked_rows(self) -> List<RowId> {
     .map(statement => statement.row)
 }
 
+pub fn Transaction.only_checks(self) -> Bool {
+  @statements.all(statement => statement.action is :check(_) | :absent)
+}
+
 // Returns none for a check that passes.
 fn Statement.change(self, take before: Row?) -> Change? {
   claim if succeeds {
