@@ -546,3 +546,75 @@ test "--each-node prints a timeout once, as it is" with scenarios {
       == ["   210 ms  timeout a on n3: no verdict after 200 ms"]
   })
 }
+
+// Plays these lines in a shop with five pens, and checks what's printed of `buy`, the stock and the
+// totals.
+fn expect_sale(options: Str, lines: Str, expected: Str) {
+  with_tool(() => {
+    script = "table items stock:number\nat 0 run setup on n1: insert items/pen stock=5\n{lines}"
+    played = run_command("run --rows {options}", input: script)
+    expect played.exit_code == 0
+    shown = played.stdout.lines()
+      .filter(line => ["buy", "stock=", "committed"].any(word => line.contains(word)))
+    expect shown.map(line => Text(line.trim())).join("\n") == expected
+  })
+}
+
+test "an order that committed before its node went silent isn't sold again" with scenarios {
+  lines = """
+    at 50 run buy on n3: update items/pen stock+=-1
+    at 52 {each("isolate", "crash")} n3 for 500
+    """
+  expect_sale("--delay 1 --timeout 100 --retries 5", lines, """
+    52 ms  commit  buy on n3
+    150 ms  timeout buy on n3: no verdict after 100 ms
+    150 ms  refuse  buy#2 on n1: buy has already committed
+    items/pen stock=4
+    2 committed, 0 aborted, 0 refused, 0 lost.
+    Retries: 1 made, 0 committed.
+    """)
+}
+
+test "an order whose retry loses to its own first try isn't sold again" with scenarios {
+  lines = """
+    at 40 isolate n3 for 150
+    at 50 run buy on n3 for 30: update items/pen stock+=-1
+    """
+  expect_sale("--delay 1 --timeout 100 --retries 5", lines, """
+    180 ms  timeout buy on n3: no verdict after 100 ms
+    192 ms  commit  buy on n3
+    212 ms  abort   buy#2 on n1: items/pen was written first by buy
+    212 ms  refuse  buy#3 on n1: buy has already committed
+    items/pen stock=4
+    2 committed, 0 aborted, 0 refused, 0 lost.
+    Retries: 2 made, 0 committed.
+    """)
+}
+
+test "a transaction that only checks may commit twice, and counts once" with scenarios {
+  lines = """
+    at 50 run buy on n3: check items/pen stock>=1
+    at 52 isolate n3 for 500
+    """
+  expect_sale("--delay 1 --timeout 100 --retries 5", lines, """
+    52 ms  commit  buy on n3
+    150 ms  timeout buy on n3: no verdict after 100 ms
+    151 ms  commit  buy#2 on n1
+    items/pen stock=5
+    2 committed, 0 aborted, 0 refused, 0 lost.
+    Retries: 1 made, 1 committed.
+    """)
+}
+
+test "a verdict in the last millisecond is in time, and one in the next isn't" with scenarios {
+  (timeout, late) = each((2, ""), (1, "51 ms  timeout buy on n1: no verdict after 1 ms\n"))
+  expect_sale(
+    "--delay 1 --timeout {timeout}",
+    "at 50 run buy on n1: update items/pen stock+=-1",
+    """
+      51 ms  commit  buy on n1
+      {late}items/pen stock=4
+      2 committed, 0 aborted, 0 refused, 0 lost.
+      """,
+  )
+}
