@@ -10,7 +10,7 @@ import ./rows { Cell, Row, RowId }
 import ./scenario { Scenario }
 import ./simulation { Outcome, Record }
 import ./transaction { Condition, Statement }
-import ./tries { Retries }
+import ./tries { Retries, Timeout }
 import ./workload { Shape }
 
 type State = Map<RowId, Row>
@@ -84,6 +84,11 @@ fn overwritten_check(effect: Effect, others: [Effect]) -> (RowId, Text)? {
   none
 }
 
+// Whether one of these commits wrote rows for the same transaction as this try.
+fn has_taken_effect(name: Str, commits: [Effect]) -> Bool {
+  commits.any(other => other.name.cut('#').0 == name.cut('#').0 and not other.written.is_empty())
+}
+
 fn after(take state: State, effect: Effect) -> State {
   for id in effect.written {
     if effect.view.get(id) is some(row) { state[id] = row } else { _ = state.swap_remove(id) }
@@ -102,20 +107,21 @@ data Request {
   node: Size,
   span: Span,
   statements: List<Statement>,
-  commits_before_abort: Int? = none,  // Only a retry has this.
+  commits_before_abort: Int? = none,  // Only a retry after an abort has this.
 }
 
 data Fault { nodes: List<Size>, span: Span }
 
 data Timetable {
   nodes: Size,
+  timeout: Timeout?,
   requests: Map<Text, Request> = Map(),
   crashes: List<Fault> = [],
   partitions: List<Fault> = [],
 }
 
-fn timetable_of(plan: Scenario) -> Timetable {
-  var timetable = Timetable { nodes: plan.nodes }
+fn timetable_of(plan: Scenario, timeout: Timeout? = none) -> Timetable {
+  var timetable = Timetable { nodes: plan.nodes, timeout }
   for line, step in plan.steps {
     span = Span { start: (step.start, 2 * line), end: (step.start + step.duration, 2 * line + 1) }
     match step.activity {
@@ -132,30 +138,72 @@ fn timetable_of(plan: Scenario) -> Timetable {
   timetable
 }
 
-// Adds a try for each abort that has one left, from when its own node reaches the abort. It's
-// submitted after the lines for that time.
+// Whether a verdict that the try's own node reaches at this time comes after its timeout.
+fn Timetable.is_late(self, name: Str, time: Int) -> Bool {
+  @timeout is some(limit) and time - @requests[name].span.end.0 > limit
+}
+
+// Adds a try, if one is left, for each timeout and each abort that's in time. It's submitted after
+// the lines for its time. The timeouts are the run's, and `expect_right_timeouts` checks them.
 fn Timetable.add_retries(edit self, plan: Scenario, outcome: Outcome, retries: Retries) {
   var commits = List.filled(@nodes, 0)
   for at, record in outcome.records {
-    :ruled(judge, :certified(name, _, _, verdict)) = record.event else continue
-    if verdict is :commit {
-      commits[judge] += 1
-      continue
-    }
-
-    (transaction, suffix) = name.cut('#')
-    number = suffix?.to_int() else 1
-    aborted = @requests[name]
-    if judge != aborted.node or number > retries { continue }
-
-    start = @instant_of(name, record)
-    end = (start.0 + aborted.span.end.0 - aborted.span.start.0, 2 * plan.steps.size + at)
-    @requests["{transaction}#{number + 1}"] = Request {
-      ..aborted,
-      span: Span { start, end },
-      commits_before_abort: commits[judge],
+    place = 2 * plan.steps.size + at
+    match record.event {
+      :ruled(judge, :certified(_, _, _, :commit)) => commits[judge] += 1
+      :ruled(judge, :certified(name, _, _, _)) => {
+        if judge != @requests[name].node or @is_late(name, record.time) { continue }
+        @add_try_after(name, retries, judge, @instant_of(name, record), place, commits[judge])
+      }
+      :timed_out(silent, name, _) => {
+        next = if silent == @nodes - 1 { 0 } else { silent + 1 }
+        @add_try_after(name, retries, next, (record.time, Int.max_value()), place, none)
+      }
+      else => {}
     }
   }
+}
+
+fn Timetable.add_try_after(
+  edit self,
+  name: Str,
+  retries: Retries,
+  node: Size,
+  start: Instant,
+  place: Int,
+  commits_before_abort: Int?,
+) {
+  (transaction, suffix) = name.cut('#')
+  number = suffix?.to_int() else 1
+  if number > retries { return }
+
+  previous = @requests[name]
+  end = (start.0 + previous.span.end.0 - previous.span.start.0, place)
+  @requests["{transaction}#{number + 1}"] = Request {
+    ..previous,
+    node,
+    span: Span { start, end },
+    commits_before_abort,
+  }
+}
+
+// Just the tries with late verdicts time out, each on the dot, in the order of their submissions.
+fn expect_right_timeouts(timetable: Timetable, outcome: Outcome) {
+  var expected = List<(Instant, Record)>()
+  for record in outcome.records {
+    limit = timetable.timeout else break
+    :ruled(judge, :certified(name, _, _, _)) = record.event else continue
+    request = timetable.requests[name]
+    if judge != request.node or not timetable.is_late(name, record.time) { continue }
+
+    submitted = request.span.end
+    expected.push(
+      (submitted, Record { time: submitted.0 + limit, event: :timed_out(judge, name, limit) })
+    )
+  }
+
+  expect outcome.records.filter(record => record.event is :timed_out(_, _, _))
+    == expected.sorted_by(entry => entry.0).map(entry => entry.1)
 }
 
 fn Span.covers(self, from: Instant, to: Instant) -> Bool { @start < from and to < @end }
@@ -178,8 +226,9 @@ fn Timetable.instant_of(self, name: Str, verdict: Record) -> Instant {
   if @nodes == 1 { @requests[name].span.end } else { (verdict.time, Int.max_value()) }
 }
 
-// How many commits the try's node may have applied when it began. A first try has one answer. A
-// retry has every commit before the abort, and may have those that its node reached along with it.
+// How many commits the try's node may have applied when it began. A retry after an abort has every
+// commit before the abort, and may have those that its node reached along with it. Any other try
+// has one answer.
 fn Timetable.snapshots(self, request: Request, outcome: Outcome) -> List<Int> {
   most = outcome.records.count(record => {
     record.event is :ruled(judge, :certified(name, _, _, :commit))
@@ -203,8 +252,8 @@ fn Timetable.could_have_majority(self, request: Request, by: Instant) -> Bool {
   submitted <= by and in_reach * 2 > @nodes
 }
 
-// Checks each verdict, and returns the state after each commit.
-fn expect_right_verdicts(timetable: Timetable, outcome: Outcome) -> List<State> {
+// Checks each verdict, and returns the commits and the state after each.
+fn expect_right_verdicts(timetable: Timetable, outcome: Outcome) -> (List<Effect>, List<State>) {
   var states: List<State> = [Map()]
   var commits = List<Effect>()
   for record in outcome.records {
@@ -233,7 +282,7 @@ fn expect_right_verdicts(timetable: Timetable, outcome: Outcome) -> List<State> 
       states.push(after(states[commits.size], effect))
 
       // No other try of it has taken effect.
-      expect commits.all(other => other.name.cut('#').0 != name.cut('#').0)
+      expect not has_taken_effect(name, commits)
 
       // Run by itself at its place in the order, it passes its checks and leaves the same rows.
       expect effect_of(name, request.statements, states[commits.size])?.view == states.last()
@@ -242,16 +291,19 @@ fn expect_right_verdicts(timetable: Timetable, outcome: Outcome) -> List<State> 
     }
   }
 
-  states
+  (commits, states)
 }
 
 type Ending = lost(node: Size, time: Int) | refused(node: Size, time: Int) | certified
 
-fn expected_ending(timetable: Timetable, name: Str, seen: State) -> Ending {
+fn expected_ending(timetable: Timetable, name: Str, seen: State, commits: [Effect]) -> Ending {
   request = timetable.requests[name]
   start = request.span.start
   if timetable.is_down(request.node, start, start) { return :lost(request.node, start.0) }
-  if effect_of(name, request.statements, seen) is none { return :refused(request.node, start.0) }
+  if effect_of(name, request.statements, seen) is none or has_taken_effect(name, commits) {
+    return :refused(request.node, start.0)
+  }
+
   if timetable.interruption(request) is some(crash) { return :lost(request.node, crash.0) }
   :certified
 }
@@ -271,23 +323,34 @@ fn endings_of(outcome: Outcome) -> Map<Text, List<Ending>> {
   endings
 }
 
-fn expect_model_agrees(plan: Scenario, outcome: Outcome, retries: Retries = 0) {
-  var timetable = timetable_of(plan)
+fn expect_model_agrees(
+  plan: Scenario,
+  outcome: Outcome,
+  retries: Retries = 0,
+  timeout: Timeout? = none,
+) {
+  var timetable = timetable_of(plan, timeout)
   timetable.add_retries(plan, outcome, retries)
-  states = expect_right_verdicts(timetable, outcome)
+  expect_right_timeouts(timetable, outcome)
+  (commits, states) = expect_right_verdicts(timetable, outcome)
   endings = endings_of(outcome)
   expect endings.size == timetable.requests.size
   for name, request in timetable.requests {
     expect timetable.snapshots(request, outcome).any(snapshot => {
-      endings.get(name) == [expected_ending(timetable, name, states[snapshot])]
+      endings.get(name) == [expected_ending(timetable, name, states[snapshot], commits[..snapshot])]
     })
   }
 
   for record in outcome.records {
-    :refused(_, name, snapshot, _) = record.event else continue
+    :refused(_, name, snapshot, refusal) = record.event else continue
     request = timetable.requests[name]
     expect timetable.snapshots(request, outcome).has(snapshot)
-    expect effect_of(name, request.statements, states[snapshot]) is none
+    if effect_of(name, request.statements, states[snapshot]) is none {
+      expect refusal is not :already_committed(_)
+    } else {
+      expect has_taken_effect(name, commits[..snapshot])
+      expect refusal == :already_committed(name.cut('#').0)
+    }
   }
 
   for node in outcome.nodes {
@@ -296,11 +359,16 @@ fn expect_model_agrees(plan: Scenario, outcome: Outcome, retries: Retries = 0) {
   }
 }
 
-fn expect_correct_run(script: Str, settings: Settings, retries: Retries = 0) {
+fn expect_correct_run(
+  script: Str,
+  settings: Settings,
+  retries: Retries = 0,
+  timeout: Timeout? = none,
+) {
   plan = scenario.parse(script)
-  outcome = simulation.run(plan, settings, retries)
+  outcome = simulation.run(plan, settings, retries, timeout)
   expect audit.find_breach(plan, outcome, retries) is none
-  expect_model_agrees(plan, outcome, retries)
+  expect_model_agrees(plan, outcome, retries, timeout)
 }
 
 type Nodes = u32 where 1 <= it <= 5
@@ -421,6 +489,63 @@ test "a retry takes effect at most once, whenever its node crashes" {
     at {each(20..=38)} crash n{nodes} for {each(0, 50)}
     """
   expect_correct_run(script, Weather.calm.settings(1), 2)
+}
+
+// Nothing in these statements would stop one from taking effect twice.
+fn repeatable_statements(edit rng: random.Rng) -> Text {
+  counter = "counters/{rng.below(5)}"
+  match rng.below(6) {
+    0 => "check {counter}"
+    1 => "insert orders/9; delete orders/9"
+    else => "update {counter} n+=1"
+  }
+}
+
+// The timeouts go from shorter than any verdict takes to longer than most do.
+test "timeouts match the model" (seed: Int, nodes: Nodes, weather: Weather) {
+  set_time_limit(120s)
+  var rng = random.new(seed)
+  var script = "nodes {nodes}\ntable items stock:number code:unique\ntable orders\n"
+  script.add("table counters n:number\n")
+  for key in 0..5 {
+    script.add("at 0 run setup{key} on n1: insert counters/{key}\n")
+  }
+
+  script.add(random_lines(edit rng, nodes, weather, repeatable_or_checking_statements))
+  timeout = rng.between(1, 10 * weather.max_delay)
+  expect_correct_run(script, weather.settings(seed), rng.below(4), timeout)
+}
+
+fn repeatable_or_checking_statements(edit rng: random.Rng) -> Text {
+  if rng.chance(0.5) { repeatable_statements(edit rng) } else { checking_statements(edit rng) }
+}
+
+// A node goes silent at each millisecond from before the first try is submitted until after its
+// verdict. It's back before the second try begins, while that's open, or long after.
+test "a transaction takes effect at most once, whenever a node goes silent" {
+  script = """
+    table t n:number
+    at 0 run setup on n1: insert t/1
+    at 20 run a on n3 for 4: update t/1 n+=1
+    at {each(23..=31)} {each("crash", "isolate")} {each("n1", "n3")} for {each(2, 6, 50)}
+    """
+  expect_correct_run(script, Weather.calm.settings(1), 3, each(1, 5))
+}
+
+test "tries that time out together go by when they were submitted, and not by when they began" {
+  script = """
+    nodes 2
+    table t
+    at 0 isolate n1 for 100
+    at 20 run a on n2: insert t/1
+    at 15 run b on n1 for 5: insert t/2
+    at 0 run c on n1 for 5: insert t/3
+    """
+  expect_correct_run(script, Weather.calm.settings(1), 2, 10)
+
+  outcome = simulation.run(scenario.parse(script), Weather.calm.settings(1), 2, 10)
+  expect outcome.records.filter(record => record.time == 30).map(record => record.event)
+    == [:timed_out(1, "a", 10), :timed_out(0, "b", 10), :timed_out(1, "c#2", 10)]
 }
 
 test "a crash loses just what it overlaps, even when they share a millisecond" {
