@@ -4,7 +4,13 @@ import ./rows { Changes, RowId }
 
 // What a node submits for a transaction. `snapshot` is how many commits its copy had when the
 // transaction began, so the commits from that index on are concurrent with it.
-pub data WriteSet { name: Text, snapshot: Size, changes: Changes, checked: List<RowId> }
+pub data WriteSet {
+  transaction_id: Size,
+  name: Text,
+  snapshot: Size,
+  changes: Changes,
+  checked: List<RowId>,
+}
 
 // A commit, and the row of it that made some touch.
 pub data Mark { index: Size, name: Text, row: RowId }

@@ -2,7 +2,7 @@ import ./rows { Change }
 import ./samples { delete, email, order, put_order, put_user, user }
 
 fn write_set(name: Str, snapshot: Size, change: (RowId, Change)) -> WriteSet {
-  WriteSet { name, snapshot, changes: Map.of_pairs([change]), checked: [] }
+  WriteSet { transaction_id: 0, name, snapshot, changes: Map.of_pairs([change]), checked: [] }
 }
 
 // The verdict on the second of two transactions that began together.
@@ -37,7 +37,7 @@ test "a child doesn't conflict with a sibling, or with an update of its parent" 
 }
 
 fn checker(snapshot: Size, checked: [RowId]) -> WriteSet {
-  WriteSet { name: "checker", snapshot, changes: Map(), checked }
+  WriteSet { transaction_id: 0, name: "checker", snapshot, changes: Map(), checked }
 }
 
 test "a check loses to the latest write of its first row that was written" {

@@ -14,8 +14,9 @@ pub type Replica {
   pub readonly certifier: Certifier,
   // For each node, the oldest snapshot that it has said it may still submit.
   pub readonly horizons: List<Size>,
-  // The transactions that have changed rows. It's never pruned, since a retry may come at any time.
-  applied: Set<Text> = Set(),
+  // Whether each transaction has changed rows, by id. It's never pruned, since a retry may come at
+  // any time.
+  applied: List<Bool> = [],
 }
   // Nothing is pruned until every node is past it.
   claim every horizon in @horizons { @certifier.floor <= horizon }
@@ -47,10 +48,12 @@ pub fn Replica.begin(self, request: Transaction) -> WriteSet {
   claim if succeeds { result.snapshot == @certifier.commits and @is_safe(result) }
 
   changes = request.run(@database)
-  original = transaction_of(request.name)
-  if @applied.has(original) { fail Refusal.already_committed(original) }
+  if @applied.get(request.id) == true {
+    fail Refusal.already_committed(transaction_of(request.name))
+  }
 
   WriteSet {
+    transaction_id: request.id,
     name: request.name,
     snapshot: @certifier.commits,
     changes,
@@ -84,7 +87,11 @@ pub fn Replica.certify(edit self, candidate: WriteSet) -> Verdict uses nothing {
   // allow(slow-guard): The constraints are checked again on purpose, for the changed rows only.
   @database.commit(candidate.changes)
   @certifier.record(candidate)
-  if not candidate.changes.is_empty() { @applied.add(transaction_of(candidate.name)) }
+  if not candidate.changes.is_empty() {
+    @applied.grow_to(candidate.transaction_id + 1, false)
+    @applied[candidate.transaction_id] = true
+  }
+
   prove every other: WriteSet {
     if before.is_safe(other) { @is_safe(other) }
   } by {

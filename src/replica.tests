@@ -37,8 +37,8 @@ fn with_one_user() -> Replica {
   replica
 }
 
-fn on_user(name: Str, action: Action) -> Transaction {
-  Transaction { name, statements: [Statement { row: user(1), action }] }
+fn on_user(name: Str, action: Action, id: Size = 5) -> Transaction {
+  Transaction { id, name, statements: [Statement { row: user(1), action }] }
 }
 
 test "once a try has taken effect, the others are refused, even after it's pruned" {
@@ -46,7 +46,7 @@ test "once a try has taken effect, the others are refused, even after it's prune
   expect replica.certify(replica.begin(on_user(each("buy", "buy#2"), :update([])))) == :commit
   replica.note_horizon(0, each(0, 2))
   expect replica.begin(on_user("buy#3", :update([]))) fails Refusal.already_committed("buy")
-  expect replica.certify(replica.begin(on_user(each("bu", "buy2#2"), :update([])))) == :commit
+  expect replica.certify(replica.begin(on_user("other#2", :update([]), each(4, 6)))) == :commit
 }
 
 test "of two tries that overlap, the later in the order is aborted" {

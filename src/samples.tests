@@ -16,7 +16,7 @@ pub fn put_order(key: Int, owner: Int) -> (RowId, Change) {
 
 pub fn delete(id: RowId) -> (RowId, Change) { (id, :delete) }
 
-pub fn sign_up(key: Int, address: Str) -> Transaction {
+pub fn sign_up(key: Size, address: Str) -> Transaction {
   statement = Statement { row: user(key), action: :insert([:unique(email(address))]) }
-  Transaction { name: "t{key}", statements: [statement] }
+  Transaction { id: key, name: "t{key}", statements: [statement] }
 }

@@ -86,11 +86,12 @@ fn Parser.read_step(edit self, line: Str) {
 
 fn Parser.read_transaction(edit self, word: Str, body: Str) -> Transaction {
   name = schema.parse_name(word)
+  id = @names.size
   if not @names.add(name) {
     fail Mistake { message: "there's already a transaction {name}" }
   }
 
-  Transaction { name, statements: body.split(';').map(text => @schema.parse_statement(text)) }
+  Transaction { id, name, statements: body.split(';').map(text => @schema.parse_statement(text)) }
 }
 
 fn Parser.parse_nodes(self, words: [Str]) -> List<Size> {

@@ -50,7 +50,8 @@ data Scheduled { time: Int, order: Size, task: Task }
 // Tasks that are due together run in the order that they were scheduled, except that timeouts come
 // last, so that a verdict in the same millisecond is in time.
 fn is_sooner(a: Scheduled, b: Scheduled) -> Bool {
-  (a.time, a.task is :time_out(_, _, _), a.order) < (b.time, b.task is :time_out(_, _, _), b.order)
+  if a.time != b.time { return a.time < b.time }
+  (a.task is :time_out(_, _, _), a.order) < (b.task is :time_out(_, _, _), b.order)
 }
 
 type Cluster {

@@ -4,7 +4,8 @@ import ./rows { Cell, Change, Changes, Row, RowId }
 
 part proofs/statements
 
-pub data Transaction { name: Text, statements: List<Statement> }
+// Each try has its own name, and they all share the `id`. Ids count from 0.
+pub data Transaction { id: Size, name: Text, statements: List<Statement> }
 pub data Statement { row: RowId, action: Action }
 pub type Action = insert(Row) | update(List<Assignment>) | delete | check(List<Condition>) | absent
 pub type Assignment = set(column: Size, cell: Cell) | add(column: Size, amount: Int)
