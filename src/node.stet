@@ -2,11 +2,12 @@
 // requests, messages and ticks, and calls `advance` after each to see what comes of it.
 import ./certifier { Verdict, WriteSet, is_real, is_stale, is_unopposed }
 import ./conflicts
-import ./replica { Replica }
+import ./replica { Replica, has_taken_effect }
+import ./rows { RowId }
 import ./stream { Mesh, Stream, Submission }
 import ./transaction { Transaction, are_made_by, is_deserved, rows_checked_by }
 
-part proofs/cluster, proofs/rulings, proofs/horizons, proofs/verdicts
+part proofs/cluster, proofs/rulings, proofs/horizons, proofs/verdicts, proofs/once
 
 const ticks_per_horizon = 10
 
@@ -51,6 +52,13 @@ pub type Node {
     if submission.entry.value is :horizon(horizon) { horizon <= @reported_horizon }
   }
   claim keeps_horizons(@stream.submitted)
+  // No try that's open or submitted began after its transaction had taken effect here.
+  claim every _, write_set in @open { began_unapplied(@replica.certifier.committed, write_set) }
+  claim every submission in @stream.submitted {
+    if submission.entry.value is :write_set(write_set) {
+      began_unapplied(@replica.certifier.committed, write_set)
+    }
+  }
   // A write set only gets into the stream by being begun and then submitted.
   claim every method except [begin, submit, crash] { identical(@open, old @open) }
   claim every method except [submit] {
@@ -75,6 +83,7 @@ pub fn Node.begin(edit self, request: Transaction) {
   require not @open.has(request.name)
   claim if succeeds {
     @open.get(request.name) is some(write_set)
+      and write_set.transaction_id == request.id
       and write_set.name == request.name
       and write_set.snapshot == @replica.certifier.commits
       and are_made_by(write_set.changes, request.statements, @replica.database)
@@ -82,7 +91,12 @@ pub fn Node.begin(edit self, request: Transaction) {
   }
 
   claim if fails refusal {
-    is_deserved(refusal, request.statements, @replica.database) and identical(self, old self)
+    identical(self, old self)
+      and if refusal is :already_committed(_) {
+        has_taken_effect(@replica.certifier.committed, request.id)
+      } else {
+        is_deserved(refusal, request.statements, @replica.database)
+      }
   }
 
   claim every other: Text {
@@ -153,6 +167,7 @@ pub fn Node.advance(edit self) -> Output uses nothing {
   for at, submission in next {
     invariant (old @trail).is_prefix_of(@trail) and is_trail(@trail, old @stream.order + next[..at])
     invariant identical(@trail[@trail.size - 1].replica, @replica)
+    invariant (old @replica).certifier.committed.is_prefix_of(@replica.certifier.committed)
     invariant @reported_horizon <= @replica.certifier.commits
     invariant @trail[@trail.size - 1].rulings == (old self).rulings_so_far() + rulings
 

@@ -23,6 +23,15 @@ pub type Replica {
   claim every id: RowId {
     @database.store.rows.get(id) == row_left_by(@certifier.committed, id)
   }
+  claim every id: Size {
+    (@applied.get(id) == true) == has_taken_effect(@certifier.committed, id)
+  }
+
+pub spec fn has_taken_effect(committed: [WriteSet], id: Int) -> Bool {
+  any commit in committed {
+    commit.transaction_id == id and not commit.changes.is_empty()
+  }
+}
 
 // A row is as the latest commit to write it left it.
 pub spec fn row_left_by(committed: [WriteSet], id: RowId) -> Row? {

@@ -74,6 +74,14 @@ pub fn cluster_after(size: Size, steps: [(Size, Step)]) -> Cluster {
     verdicts_are_right(node.trail, node.stream.order, node.stream.order.size)
   }
 
+  // However many tries a transaction has, wherever and whenever they begin, no row is written by
+  // two of them.
+  claim every id in 0..size {
+    repeats_no_write(result.nodes[id].replica.certifier.committed)
+  } by {
+    takes_effect_once(result, id)
+  }
+
   // Every node delivers the same order, though some may have got further than others.
   claim every a in 0..size {
     every b in 0..size {

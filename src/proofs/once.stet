@@ -1,0 +1,116 @@
+// The proof that a transaction takes effect at most once. Of two tries that write a row, the later
+// in the order either began after the earlier had committed, and so was refused, or is concurrent
+// with it, and so is aborted.
+part of node
+
+spec fn repeats_no_write(committed: [WriteSet]) -> Bool {
+  every late in 0..committed.size {
+    every early in 0..late { not repeats_a_write(committed[late], committed[early]) }
+  }
+}
+
+spec fn repeats_a_write(later: WriteSet, earlier: WriteSet) -> Bool {
+  later.transaction_id == earlier.transaction_id
+    and any row: RowId { later.changes.has(row) and earlier.changes.has(row) }
+}
+
+// Whether its transaction had yet to take effect in those of these commits that the try saw.
+spec fn saw_no_effect(committed: [WriteSet], candidate: WriteSet) -> Bool {
+  every index, commit in committed {
+    if index < candidate.snapshot and commit.transaction_id == candidate.transaction_id {
+      commit.changes.is_empty()
+    }
+  }
+}
+
+spec fn began_unapplied(committed: [WriteSet], candidate: WriteSet) -> Bool {
+  candidate.snapshot <= committed.size and saw_no_effect(committed, candidate)
+}
+
+proof fn takes_effect_once(cluster: Cluster, id: Size) {
+  require cluster.is_sound(), id < cluster.nodes.size
+  claim repeats_no_write(cluster.nodes[id].replica.certifier.committed)
+
+  node = cluster.nodes[id]
+  prove every at, submission in node.stream.order {
+    if submission.entry.value is :write_set(candidate) {
+      saw_no_effect(node.trail[at].replica.certifier.committed, candidate)
+    }
+  } by {
+    origin_saw_no_effect(cluster, id, at)
+  }
+
+  no_step_repeats_a_write(node.trail, node.stream.order, node.stream.order.size)
+}
+
+// What a try saw on its own node holds for any other, since they have the same commits.
+proof fn origin_saw_no_effect(cluster: Cluster, id: Size, at: Int) {
+  require cluster.is_sound(), id < cluster.nodes.size, 0 <= at < cluster.nodes[id].stream.order.size
+  claim if cluster.nodes[id].stream.order[at].entry.value is :write_set(candidate) {
+    saw_no_effect(cluster.nodes[id].trail[at].replica.certifier.committed, candidate)
+  }
+
+  stream.delivers_what_was_submitted(cluster.mesh(), id)
+  node = cluster.nodes[id]
+  submission = node.stream.order[at]
+  origin = cluster.nodes[submission.origin]
+  prove identical(origin.stream.submitted[submission.sequence], submission)
+
+  stream.delivers_one_order(cluster.mesh(), id, submission.origin)
+  read = origin.stream.order.size
+  if node.stream.order.is_prefix_of(origin.stream.order) {
+    rulings_agree(node, origin)
+    commits_grow(node.trail, node.stream.order, at, node.stream.order.size)
+    commits_grow(origin.trail, origin.stream.order, node.stream.order.size, read)
+  } else {
+    rulings_agree(origin, node)
+    commits_grow(node.trail, node.stream.order, min(at, read), max(at, read))
+  }
+}
+
+proof fn commits_grow(trail: [Stage], order: [Submission<Entry>], early: Int, late: Int) {
+  require is_trail(trail, order), 0 <= early <= late <= order.size
+  decreases late
+  claim trail[early].replica.certifier.committed.is_prefix_of(
+    trail[late].replica.certifier.committed
+  )
+
+  if early < late {
+    commits_grow(trail, order, early, late - 1)
+    prove trail[late - 1].leads_to(trail[late], order[late - 1])
+  }
+}
+
+proof fn no_step_repeats_a_write(trail: [Stage], order: [Submission<Entry>], read: Int) {
+  require is_trail(trail, order), trail[0].is_start(), 0 <= read <= order.size
+  require every at, submission in order {
+    if submission.entry.value is :write_set(candidate) {
+      saw_no_effect(trail[at].replica.certifier.committed, candidate)
+    }
+  }
+
+  decreases read
+  claim repeats_no_write(trail[read].replica.certifier.committed)
+
+  if read > 0 {
+    no_step_repeats_a_write(trail, order, read - 1)
+    prove trail[read - 1].leads_to(trail[read], order[read - 1])
+    if order[read - 1].entry.value is :write_set(candidate) {
+      winner_repeats_no_write(trail[read - 1].replica.certifier.committed, candidate)
+    }
+  }
+}
+
+proof fn winner_repeats_no_write(committed: [WriteSet], candidate: WriteSet) {
+  require repeats_no_write(committed), saw_no_effect(committed, candidate)
+  claim if is_unopposed(committed, candidate) { repeats_no_write(committed + [candidate]) }
+
+  if is_unopposed(committed, candidate) {
+    prove every index, commit in committed { not repeats_a_write(candidate, commit) } by {
+      prove every row: RowId {
+        index < candidate.snapshot
+          or not conflicts.rows_clash(candidate.changes, row, commit.changes, row)
+      }
+    }
+  }
+}
