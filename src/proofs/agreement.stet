@@ -526,7 +526,7 @@ proof fn one_value_is_decided<T>(world: World<T>) {
   } by {
     // Whichever has the higher ballot is safe, so it has the other's value.
     chosen_vote_is_sound(world, a)
-    chosen_vote_is_sound(world, b)
+    chosen_vote_is_sound(world, b)  // Either of them may be the higher.
   }
 }
 

@@ -69,7 +69,6 @@ proof fn nothing_is_too_old(trail: [Stage], order: [Submission<Entry>], read: In
   if read > 0 {
     nothing_is_too_old(trail, order, read - 1)
     horizons_were_read(trail, order, read - 1, order[read - 1].origin)
-    prove trail[read - 1].leads_to(trail[read], order[read - 1])
 
     // The floor is at most its node's horizon, which came earlier, and so is at most its snapshot.
     prove if order[read - 1].entry.value is :write_set(candidate) {

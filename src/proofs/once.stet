@@ -104,13 +104,4 @@ proof fn no_step_repeats_a_write(trail: [Stage], order: [Submission<Entry>], rea
 proof fn winner_repeats_no_write(committed: [WriteSet], candidate: WriteSet) {
   require repeats_no_write(committed), saw_no_effect(committed, candidate)
   claim if is_unopposed(committed, candidate) { repeats_no_write(committed + [candidate]) }
-
-  if is_unopposed(committed, candidate) {
-    prove every index, commit in committed { not repeats_a_write(candidate, commit) } by {
-      prove every row: RowId {
-        index < candidate.snapshot
-          or not conflicts.rows_clash(candidate.changes, row, commit.changes, row)
-      }
-    }
-  }
 }
