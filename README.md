@@ -35,8 +35,21 @@ Each try at a transaction ends in one of four ways:
 
 With `--retries N`, from 0 to 100, an aborted transaction gets up to N more tries, named `buy#2`,
 `buy#3` and so on. Each begins when its node reaches the abort, runs all the statements afresh, and
-stays open as long as the first. The summary counts a transaction once, by its last try, and then
-says how many retries were made and how many of them committed.
+stays open as long as the first.
+
+With `--timeout MS`, from 1 to 4,294,967,295, a try times out if its own node has no verdict that long
+after it was submitted. If `--retries` leaves it another, that begins at once on the next node. The
+one that timed out still gets its verdict, and may commit. A node that has its changes refuses any
+further try, so nothing is sold twice:
+
+      52 ms  commit  buy on n3
+     150 ms  timeout buy on n3: no verdict after 100 ms
+     150 ms  refuse  buy#2 on n1: buy has already committed
+
+A transaction that only checks has no changes, so more than one of its tries may commit.
+
+The summary counts a transaction once: as committed if a try did, and otherwise by its
+highest-numbered try. It then says how many retries were made and how many of them committed.
 
 ## Writing a scenario
 
@@ -65,8 +78,8 @@ A condition is `COLUMN=VALUE` or `COLUMN!=VALUE`, and a number column also takes
 ## What's proved
 
 These are proved of the real node code, for any number of nodes, however messages are lost, repeated
-or reordered, and whoever crashes or tries to lead (`cluster_after`, in src/proofs/cluster.stet). To a
-node, each try is a transaction of its own.
+or reordered, and whoever crashes or tries to lead (`cluster_after`, in src/proofs/cluster.stet). Each
+try counts as a transaction of its own, except where tries are named.
 
 - **The same verdicts.** All nodes read the same entries in the same order, and make the same
   verdicts and prunings, though some may be behind. Two that have read as far have the same rows and
@@ -82,6 +95,9 @@ node, each try is a transaction of its own.
   row was written.
 - **Pruning never turns a commit into an abort, or an abort into a commit.** The rule above is
   measured against every commit ever made, and no history is pruned while a transaction needs it.
+- **At most once.** No two committed tries of a transaction write the same row, wherever and whenever
+  they begin. All its tries write the same rows, so at most one of them changes anything. That they're
+  given the same id and statements, and that no other transaction has that id, is only tested.
 
 These are proved of each node by itself.
 
@@ -90,7 +106,8 @@ These are proved of each node by itself.
   checked and the number of commits that it saw are what its node submits.
 - **A refusal is deserved.** It's for the first statement that can't be done, and in a check for the
   first condition that fails. Or else it names rows that would really break a constraint, and blames
-  the one whose change breaks it.
+  the one whose change breaks it. Or it says that the transaction has already committed, and a try
+  of it has indeed changed this node's rows.
 - **All or nothing.** A commit makes exactly the submitted changes, an abort changes nothing, and
   nothing else changes a row.
 - **A submitted transaction isn't dropped.** Its node keeps it, through any crash, until it has read
@@ -109,12 +126,12 @@ These are proved of each node by itself.
 - They take it that no message is corrupted or forged, and that a crash comes between two of a
   node's steps, and keeps its votes, log, rows, history and submitted transactions.
 - They say that nothing wrong happens, and not that anything happens. A cluster that never decided
-  anything would meet the first five.
+  anything would meet the first six.
 - They cover the steps that return, and don't rule out a panic. To compare two nodes, the proof
   repeats a step that has returned, and assumes that it returns again. `stet prove` lists that, and
   the other calls that a claim takes to return.
 - They're about nodes, and not about the simulator that drives them or the text that goes in and
-  out. It's the simulator that retries, so nothing about when it does is proved.
+  out. It's the simulator that times out and retries, so nothing about when it does is proved.
 
 ## What's checked as it runs
 
@@ -123,8 +140,8 @@ These are proved of each node by itself.
   has to stop the program is only tested.
 - The audit checks that all nodes reached the same verdicts, pruned at the same points and have the
   same rows, that each try ended exactly once, and that none needed pruned history.
-- It also checks that an abort with tries left was followed by another, and that no try came after a
-  transaction's last. So a run in which a transaction took effect twice would fail.
+- It also checks that an abort or a timeout with tries left was followed by another try, that no try
+  came after a transaction's last, and that no transaction which writes committed twice.
 
 ## What's only tested
 
@@ -140,8 +157,11 @@ These are proved of each node by itself.
   refused or lost, and checks that no verdict comes while a majority is out of reach. It also runs
   the commits again, one at a time.
 - **Retries:** the same model works out where and when each begins, and checks that it saw every
-  commit before its abort, and that no transaction commits twice. One test crashes the node at each
-  millisecond of a retry.
+  commit before its abort, and that no transaction takes effect twice. One test crashes the node at
+  each millisecond of a retry.
+- **Timeouts:** the model checks that just the tries with late verdicts time out, each at its exact
+  millisecond and in order, and that the next begins then, on the next node. So none waits on a silent
+  node for longer while it has tries left. One test silences a node at each millisecond of a try.
 - **Text:** reading scenarios, making workloads, and the wording and counts in the output. That
   includes which columns are unique or refer to a parent, which the proofs take as given.
 
@@ -153,14 +173,15 @@ These are proved of each node by itself.
 | transaction, database, store, rows | Running a transaction against a copy, and the constraints |
 | replica, certifier, conflicts | Certifying, applying and pruning |
 | stream, paxos | The majority-ordered stream |
-| simulation, tries, network, audit | The simulated cluster, and retries |
+| simulation, tries, network, audit | The simulated cluster, timeouts and retries |
 | main, scenario, schema, workload, report | The command |
 | proofs/cluster | The claims about all the nodes together. Start here for the proofs. |
 | proofs/agreement, order, delivery | Why Paxos gives one log, and the log one order |
 | proofs/rulings, horizons, verdicts | Why one order gives the same, right verdicts |
+| proofs/once | Why a transaction takes effect at most once |
 | proofs/statements, serial | What statements mean, and why commits could have run one at a time |
 
 A run is held in memory, and the log is never compacted. A million transactions on five nodes take
-about a minute and 4 GB. Every node talks to every other, so messages grow with the square of the
-cluster's size, and time with nearly its cube. There's no limit on nodes, and too large a cluster runs
-out of memory, which exits with 102.
+about a minute and 4 GB. Each retry adds to that, and a short timeout can make many. Every node talks
+to every other, so messages grow with the square of the cluster's size, and time with nearly its
+cube. There's no limit on nodes, and too large a cluster runs out of memory, which exits with 102.
