@@ -48,6 +48,9 @@ further try, so nothing is sold twice:
 
 A transaction that only checks has no changes, so more than one of its tries may commit.
 
+A try that's refused or lost is the last, even if `--retries` allows more. So if the next node is
+down, the transaction goes on waiting for the try that timed out.
+
 The summary counts a transaction once: as committed if a try did, and otherwise by its
 highest-numbered try. It then says how many retries were made and how many of them committed.
 
@@ -84,30 +87,31 @@ try counts as a transaction of its own, except where tries are named.
 - **The same verdicts.** All nodes read the same entries in the same order, and make the same
   verdicts and prunings, though some may be behind. Two that have read as far have the same rows and
   history.
-- **Once, and in order.** Each entry in that order was really submitted. None is there twice, or
-  without all those that its node submitted before it. Each transaction in it gets one verdict.
-- **No verdict without a majority.** Each entry is in a batch that was proposed, and that more than
-  half of the nodes voted for, in one ballot and for one place in the log.
+- **Once, and in order.** Each entry in that order was really submitted, is there once, and comes after
+  all that its node submitted before it. Each transaction in it gets one verdict.
+- **No verdict without a majority.** Nothing enters that order unless more than half of the nodes
+  voted for it, in the same round and for the same place.
 - **The earlier one wins.** A transaction commits exactly when nothing that committed after it began
-  conflicts with its changes, or wrote a row that it checked. The winner that an abort names is such
-  a commit, and the latest to touch that row or value. The rows that it names do conflict, for the
-  reason that it gives. A check is the reason only if there's no other, and then it's the first whose
-  row was written.
-- **Pruning never turns a commit into an abort, or an abort into a commit.** The rule above is
+  conflicts with its changes, or wrote a row that it checked.
+- **An abort gives a true reason.** The rows that it names do conflict, in the way that it says. The
+  winner that it names is the latest commit to conflict in that way over that row or value. It blames
+  a check only if nothing else conflicts, and then the first check whose row was written.
+- **Pruning never turns a commit into an abort, or an abort into a commit.** The two rules above are
   measured against every commit ever made, and no history is pruned while a transaction needs it.
-- **At most once.** No two committed tries of a transaction write the same row, wherever and whenever
-  they begin. All its tries write the same rows, so at most one of them changes anything. That they're
-  given the same id and statements, and that no other transaction has that id, is only tested.
+- **At most once.** At most one of a transaction's tries changes any rows, wherever and whenever they
+  begin. This relies on the simulator to tell the nodes which transaction each try belongs to, and to
+  give its tries the same statements. That part is only tested.
 
 These are proved of each node by itself.
 
 - **A transaction does what it says.** Its changes are just what its statements make of its node's
   rows, each seeing the ones before it, and all its checks passed. Those changes, the rows that it
   checked and the number of commits that it saw are what its node submits.
-- **A refusal is deserved.** It's for the first statement that can't be done, and in a check for the
-  first condition that fails. Or else it names rows that would really break a constraint, and blames
-  the one whose change breaks it. Or it says that the transaction has already committed, and a try
-  of it has indeed changed this node's rows.
+- **A refusal is deserved.** Its reason is true of this node's copy, which may be behind the others.
+  It's one of these:
+  - The first statement that can't be done, and in a check the first condition that fails.
+  - Rows that would break a constraint. It blames the one whose change breaks it.
+  - The transaction has already committed: one of its tries has changed this node's rows.
 - **All or nothing.** A commit makes exactly the submitted changes, an abort changes nothing, and
   nothing else changes a row.
 - **A submitted transaction isn't dropped.** Its node keeps it, through any crash, until it has read
@@ -124,9 +128,10 @@ These are proved of each node by itself.
 ### Where the proofs stop
 
 - They take it that no message is corrupted or forged, and that a crash comes between two of a
-  node's steps, and keeps its votes, log, rows, history and submitted transactions.
+  node's steps, and keeps its votes, log, rows, history, submitted transactions and its record of
+  which transactions have taken effect.
 - They say that nothing wrong happens, and not that anything happens. A cluster that never decided
-  anything would meet the first six.
+  anything would meet all of the first list.
 - They cover the steps that return, and don't rule out a panic. To compare two nodes, the proof
   repeats a step that has returned, and assumes that it returns again. `stet prove` lists that, and
   the other calls that a claim takes to return.
@@ -160,8 +165,8 @@ These are proved of each node by itself.
   commit before its abort, and that no transaction takes effect twice. One test crashes the node at
   each millisecond of a retry.
 - **Timeouts:** the model checks that just the tries with late verdicts time out, each at its exact
-  millisecond and in order, and that the next begins then, on the next node. So none waits on a silent
-  node for longer while it has tries left. One test silences a node at each millisecond of a try.
+  millisecond and in order, and that the next, if one is left, begins then on the next node. One test
+  silences a node at each millisecond of a try.
 - **Text:** reading scenarios, making workloads, and the wording and counts in the output. That
   includes which columns are unique or refer to a parent, which the proofs take as given.
 
