@@ -618,3 +618,40 @@ test "a verdict in the last millisecond is in time, and one in the next isn't" w
       """,
   )
 }
+
+test "the buyer of the last pen is told that the order has committed" with scenarios {
+  script = """
+    table items stock:number
+    table users
+    at 0 run setup on n1: insert items/pen stock=1
+    at 600 run buy on n3: check items/pen stock>=1; update items/pen stock+=-1
+    at 601 crash n3 for 1000
+    at 2000 run join on n3: insert users/1
+    at 2001 crash n3 for 1000
+    """
+  output = """
+         4 ms  commit  setup on n1
+       119 ms  prune   history through commit 1: 1 dropped, 0 kept
+       601 ms  crash   n3
+       604 ms  commit  buy on n3
+       800 ms  timeout buy on n3: no verdict after 200 ms
+       800 ms  refuse  buy#2 on n1: buy has already committed
+      1601 ms  restart n3
+      1694 ms  prune   history through commit 2: 1 dropped, 0 kept
+      2001 ms  crash   n3
+      2008 ms  commit  join on n3
+      2200 ms  timeout join on n3: no verdict after 200 ms
+      2200 ms  refuse  join#2 on n1: join has already committed
+      3001 ms  restart n3
+      3098 ms  prune   history through commit 3: 1 dropped, 0 kept
+
+    items/pen stock=0
+    users/1
+
+    3 committed, 0 aborted, 0 refused, 0 lost.
+    Retries: 2 made, 0 committed.
+    The network dropped 0 of 348 messages.
+    Every node reached the same verdicts, and has the same rows.
+    """
+  expect_output("run --timeout 200 --retries 3 --rows", script, output)
+}
