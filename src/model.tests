@@ -345,11 +345,11 @@ fn expect_model_agrees(
     :refused(_, name, snapshot, refusal) = record.event else continue
     request = timetable.requests[name]
     expect timetable.snapshots(request, outcome).has(snapshot)
-    if effect_of(name, request.statements, states[snapshot]) is none {
-      expect refusal is not :already_committed(_)
-    } else {
-      expect has_taken_effect(name, commits[..snapshot])
+    if has_taken_effect(name, commits[..snapshot]) {
       expect refusal == :already_committed(name.cut('#').0)
+    } else {
+      expect effect_of(name, request.statements, states[snapshot]) is none
+      expect refusal is not :already_committed(_)
     }
   }
 

@@ -90,13 +90,12 @@ pub fn Node.begin(edit self, request: Transaction) {
       and write_set.checked == rows_checked_by(request.statements)
   }
 
+  // A node that has a transaction's changes says so, and never blames anything else.
+  claim (fails :already_committed(_)) == has_taken_effect(@replica.certifier.committed, request.id)
   claim if fails refusal {
     identical(self, old self)
-      and if refusal is :already_committed(_) {
-        has_taken_effect(@replica.certifier.committed, request.id)
-      } else {
-        is_deserved(refusal, request.statements, @replica.database)
-      }
+      and (refusal is :already_committed(_)
+        or is_deserved(refusal, request.statements, @replica.database))
   }
 
   claim every other: Text {
