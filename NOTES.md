@@ -24,8 +24,8 @@ Each try counts as a transaction in 1 to 7.
 7. Every submitted transaction gets exactly one verdict, and none without a majority.
 8. Running the committed transactions one at a time, in the agreed order, passes every check and
    gives the same rows.
-9. However often it's tried, and whatever crashes or times out, a transaction takes effect at most
-   once.
+9. However many of its tries are lost or time out, a transaction takes effect at most once, and a
+   node that has its changes gives no other reason for refusing it.
 10. While it has tries left, a transaction never waits on a silent node for longer than `--timeout`.
 
 ## Other rules
@@ -55,8 +55,8 @@ Each try counts as a transaction in 1 to 7.
 - After a timeout, the next try begins at once on the next node, and draws on `--retries` too.
 - Timeouts come last in their millisecond, in the order that the tries were submitted. So a verdict
   then is in time, and the next try meets that millisecond's commits, crashes and restarts.
-- A retry is refused as already committed only if its statements give no other reason. On a node that
-  hasn't reached that commit, it runs, and is aborted for writing the same rows.
+- On a node that hasn't reached its transaction's commit, a retry runs as usual. If it's submitted, it's
+  aborted for writing the same rows.
 - Each node remembers which transactions have changed its rows. That survives a crash, is never
   pruned, and isn't counted in a prune line.
 - A transaction counts as committed if any try did, and otherwise by its highest-numbered try.

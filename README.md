@@ -40,7 +40,7 @@ stays open as long as the first.
 With `--timeout MS`, from 1 to 4,294,967,295, a try times out if its own node has no verdict that long
 after it was submitted. If `--retries` leaves it another, that begins at once on the next node. The
 one that timed out still gets its verdict, and may commit. A node that has its changes refuses any
-further try, so nothing is sold twice:
+further try, and gives that reason before any other. So nothing is sold twice:
 
       52 ms  commit  buy on n3
      150 ms  timeout buy on n3: no verdict after 100 ms
@@ -108,10 +108,10 @@ These are proved of each node by itself.
   rows, each seeing the ones before it, and all its checks passed. Those changes, the rows that it
   checked and the number of commits that it saw are what its node submits.
 - **A refusal is deserved.** Its reason is true of this node's copy, which may be behind the others.
-  It's one of these:
+  If one of the transaction's tries has changed this node's rows, it's always refused as already
+  committed. Otherwise the reason is one of these:
   - The first statement that can't be done, and in a check the first condition that fails.
   - Rows that would break a constraint. It blames the one whose change breaks it.
-  - The transaction has already committed: one of its tries has changed this node's rows.
 - **All or nothing.** A commit makes exactly the submitted changes, an abort changes nothing, and
   nothing else changes a row.
 - **A submitted transaction isn't dropped.** Its node keeps it, through any crash, until it has read

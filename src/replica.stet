@@ -56,11 +56,12 @@ pub spec fn Replica.is_safe(self, candidate: WriteSet) -> Bool {
 pub fn Replica.begin(self, request: Transaction) -> WriteSet {
   claim if succeeds { result.snapshot == @certifier.commits and @is_safe(result) }
 
-  changes = request.run(@database)
+  // This comes first, since the statements may fail on what their own transaction did.
   if @applied.get(request.id) == true {
     fail Refusal.already_committed(transaction_of(request.name))
   }
 
+  changes = request.run(@database)
   WriteSet {
     transaction_id: request.id,
     name: request.name,

@@ -57,10 +57,11 @@ test "of two tries that overlap, the later in the order is aborted" {
   expect replica.certify(loser) is :conflict(_)
 }
 
-test "a statement that can't be done is the reason for a refusal, before an earlier try" {
+test "an earlier try is the reason for a refusal, before a statement that can't be done" {
   var replica = with_one_user()
   expect replica.certify(replica.begin(on_user("leave", :delete))) == :commit
-  expect replica.begin(on_user("leave#2", :delete)) fails Refusal.no_such_row(_)
+  expect replica.begin(on_user("leave#2", :delete)) fails Refusal.already_committed("leave")
+  expect replica.begin(on_user("other", :delete, 6)) fails Refusal.no_such_row(_)
 }
 
 test "a try that only checks has no effect, so it stops no other" {
