@@ -34,6 +34,13 @@ sell --retries 3 --timeout 200
 sell --retries 100 --timeout 1 --loss 10 --repeats 10
 grep -q ' has already committed$' out
 
+# Of five nodes, n3 is cut off and n4 is down. No order is lost, or waits for either to come back.
+{ echo 'nodes 5'; awk '$4 ~ /^buy/ { $6 = "n" (substr($4, 4) % 5 + 1) ":" } 1' shop; } > five
+echo 'at 2000 crash n4 for 6000' >> five
+mv five shop
+sell --retries 3 --timeout 200
+[ "$(slow_orders)" = 0 ]
+
 # With no majority, the longest timeout passes once before the longest fault ends.
 cat > stuck <<'END'
 nodes 2
