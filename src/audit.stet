@@ -4,7 +4,7 @@ import ./node { Ruling }
 import ./scenario { Scenario }
 import ./simulation { Ending, Outcome }
 import ./transaction { Transaction }
-import ./tries { Retries, try_name }
+import ./tries { Retries, Timeout, try_name }
 
 pub type Breach =
   | different_rulings(node: Size)
@@ -25,7 +25,12 @@ pub fn rulings_by(outcome: Outcome, id: Size) -> List<Ruling> {
   })
 }
 
-pub fn find_breach(plan: Scenario, outcome: Outcome, retries: Retries = 0) -> Breach? {
+pub fn find_breach(
+  plan: Scenario,
+  outcome: Outcome,
+  retries: Retries = 0,
+  timeout: Timeout? = none,
+) -> Breach? {
   rulings = rulings_by(outcome, 0)
   rows = outcome.nodes[0].replica.database.store.rows
   for id in 1..outcome.nodes.size {
@@ -43,7 +48,9 @@ pub fn find_breach(plan: Scenario, outcome: Outcome, retries: Retries = 0) -> Br
 
   for step in plan.steps {
     :run(_, request) = step.activity else continue
-    if remove_tries(edit tallies, timed_out, request, retries) is some(breach) { return breach }
+    if remove_tries(edit tallies, timed_out, request, retries, timeout) is some(breach) {
+      return breach
+    }
   }
 
   for name, _ in tallies { return :extra_try(name) }
@@ -56,6 +63,7 @@ fn remove_tries(
   timed_out: Set<Text>,
   request: Transaction,
   retries: Retries,
+  timeout: Timeout?,
 ) -> Breach? {
   var commits = 0
   for number in 1..=retries + 1 {
@@ -65,7 +73,14 @@ fn remove_tries(
     if tally.count != 1 { return :wrong_ending_count(name, tally.count) }
     if tally.ending is :committed { commits += 1 }
     if commits > 1 and not request.only_checks() { return :took_effect_twice(request.name) }
-    if tally.ending is not :aborted and not timed_out.has(name) { break }
+    is_last = match tally.ending {
+      :committed => not timed_out.has(name)
+      :aborted => false
+      :refused => true
+      :lost => timeout is none
+    }
+
+    if is_last { break }
   }
 
   none

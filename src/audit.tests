@@ -86,7 +86,7 @@ fn timed_out_breach_after(statement: Str, tamper: fn(edit Outcome)) -> Breach? {
     """)
   var outcome = simulation.run(plan, Settings { max_delay: 1 }, 2, 100)
   tamper(edit outcome)
-  find_breach(plan, outcome, 2)
+  find_breach(plan, outcome, 2, 100)
 }
 
 fn forget(edit outcome: Outcome, name: Str) {
@@ -119,4 +119,16 @@ test "a transaction that takes effect twice is caught" {
   })
 
   expect breach == :took_effect_twice("a")
+}
+
+test "a loss with tries left is followed by another just if there's a timeout" {
+  plan = scenario.parse("table t\nat 0 crash n1 for 50\nat 10 run a on n1: insert t/1")
+  stopped = simulation.run(plan, Settings {}, 1)
+  expect find_breach(plan, stopped, 1) is none
+  expect find_breach(plan, stopped, 0, 100) is none
+  expect find_breach(plan, stopped, 1, 100) == :missing_retry("a#2")
+
+  moved = simulation.run(plan, Settings {}, 1, 100)
+  expect find_breach(plan, moved, 1, 100) is none
+  expect find_breach(plan, moved, 1) == :extra_try("a#2")
 }

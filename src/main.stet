@@ -51,7 +51,9 @@ fn play(script: Str, options: Run) {
 
   outcome = simulation.run(plan, settings, options.retries, options.timeout)
   print_lines(report.timeline(plan, outcome, options.each_node))
-  if audit.find_breach(plan, outcome, options.retries) is some(breach) { fail breach }
+  if audit.find_breach(plan, outcome, options.retries, options.timeout) is some(breach) {
+    fail breach
+  }
 
   if options.rows {
     Console.print("")

@@ -1,7 +1,7 @@
 // Replays whole runs on a plain model of the spec. The model keeps every committed state, has no
 // index, never prunes, and calls none of the nodes' code. From a run it takes only the agreed
-// order, when each node reached each verdict, and how many of those that came with an abort a retry
-// saw. It works out the rest from the scenario.
+// order, when each node reached each verdict, how many of those that came with an abort a retry
+// saw, and the order of one crash's losses. It works out the rest from the scenario.
 import random
 import ./audit
 import ./network { Settings }
@@ -143,8 +143,13 @@ fn Timetable.is_late(self, name: Str, time: Int) -> Bool {
   @timeout is some(limit) and time - @requests[name].span.end.0 > limit
 }
 
-// Adds a try, if one is left, for each timeout and each abort that's in time. It's submitted after
-// the lines for its time. The timeouts are the run's, and `expect_right_timeouts` checks them.
+fn Timetable.node_after(self, node: Size) -> Size {
+  if node == @nodes - 1 { 0 } else { node + 1 }
+}
+
+// Adds a try, if one is left, for each timeout, each abort that's in time and, with a timeout, each
+// loss. It's submitted after the lines for its time. The timeouts and losses are the run's, and
+// `expect_right_timeouts` and `expected_ending` check them.
 fn Timetable.add_retries(edit self, plan: Scenario, outcome: Outcome, retries: Retries) {
   var commits = List.filled(@nodes, 0)
   for at, record in outcome.records {
@@ -156,8 +161,21 @@ fn Timetable.add_retries(edit self, plan: Scenario, outcome: Outcome, retries: R
         @add_try_after(name, retries, judge, @instant_of(name, record), place, commits[judge])
       }
       :timed_out(silent, name, _) => {
-        next = if silent == @nodes - 1 { 0 } else { silent + 1 }
-        @add_try_after(name, retries, next, (record.time, Int.max_value()), place, none)
+        start = (record.time, Int.max_value())
+        @add_try_after(name, retries, @node_after(silent), start, place, none)
+      }
+      :lost(down, name) if @timeout is not none => {
+        request = @requests[name]
+        start = @loss(request) else panic("it shouldn't have been lost")
+
+        // A retry that's lost as it begins passes on its turn.
+        turn = if name.has('#') and start == request.span.start {
+          request.span.end.1
+        } else {
+          place
+        }
+
+        @add_try_after(name, retries, @node_after(down), start, turn, none)
       }
       else => {}
     }
@@ -206,7 +224,7 @@ fn expect_right_timeouts(timetable: Timetable, outcome: Outcome) {
     == expected.sorted_by(entry => entry.0).map(entry => entry.1)
 }
 
-fn Span.covers(self, from: Instant, to: Instant) -> Bool { @start < from and to < @end }
+fn Span.covers(self, from: Instant, to: Instant) -> Bool { @start <= from and to < @end }
 
 fn Timetable.is_down(self, node: Size, from: Instant, to: Instant) -> Bool {
   @crashes.any(crash => crash.nodes.has(node) and crash.span.covers(from, to))
@@ -219,6 +237,12 @@ fn Timetable.interruption(self, request: Request) -> Instant? {
     .map(crash => crash.span.start)
     .filter(start => request.span.covers(start, start))
     .min()
+}
+
+// When a try is lost, unless it's refused first.
+fn Timetable.loss(self, request: Request) -> Instant? {
+  start = request.span.start
+  if @is_down(request.node, start, start) { start } else { @interruption(request) }
 }
 
 // Messages arrive after the lines for their time. A lone node needs none, and rules as it submits.
@@ -367,7 +391,7 @@ fn expect_correct_run(
 ) {
   plan = scenario.parse(script)
   outcome = simulation.run(plan, settings, retries, timeout)
-  expect audit.find_breach(plan, outcome, retries) is none
+  expect audit.find_breach(plan, outcome, retries, timeout) is none
   expect_model_agrees(plan, outcome, retries, timeout)
 }
 
@@ -518,6 +542,27 @@ test "timeouts match the model" (seed: Int, nodes: Nodes, weather: Weather) {
 
 fn repeatable_or_checking_statements(edit rng: random.Rng) -> Text {
   if rng.chance(0.5) { repeatable_statements(edit rng) } else { checking_statements(edit rng) }
+}
+
+// Crashes of several nodes overlap each other and the tries, and many lines share a millisecond.
+test "no transaction stops at a crashed node while it has tries left" (seed: Int, nodes: Nodes) {
+  var rng = random.new(seed), script = "nodes {nodes}\ntable counters n:number\ntable orders\n"
+  for key in 0..5 {
+    script.add("at 0 run setup{key} on n1: insert counters/{key}\n")
+  }
+
+  for number in 0..40 {
+    (start, length) = (20 + 2 * rng.below(30), 2 * rng.below(6))
+    victims = List.filled_by(rng.between(1, 3), _ => "n{rng.between(1, nodes)}")
+    script.add(match rng.below(10) {
+      0 => "at {start} isolate {victims.join(" ")} for {length}\n"
+      1..=2 => "at {start} crash {victims.join(" ")} for {length}\n"
+      else =>
+        "at {start} run t{number} on {victims[0]} for {length}: {repeatable_statements(edit rng)}\n"
+    })
+  }
+
+  expect_correct_run(script, Weather.calm.settings(seed), rng.below(7), rng.between(1, 12))
 }
 
 // A node goes silent at each millisecond from before the first try is submitted until after its

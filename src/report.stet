@@ -145,7 +145,7 @@ pub fn breach_text(breach: Breach) -> Text {
     :different_rows(id) => "n1 and {node_name(id)} have different rows"
     :wrong_ending_count(name, count) => "{name} ended {count} times"
     :pruned_too_soon(name) => "history that {name} needed was pruned"
-    :missing_retry(name) => "{name} was due after an abort or a timeout, but never ended"
+    :missing_retry(name) => "{name} was due after an abort, a timeout or a loss, but never ended"
     :extra_try(name) => "{name} came after its transaction's last try"
     :took_effect_twice(name) => "{name} took effect more than once"
   }
