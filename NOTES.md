@@ -26,7 +26,8 @@ Each try counts as a transaction in 1 to 7.
    gives the same rows.
 9. However many of its tries are lost or time out, a transaction takes effect at most once, and a
    node that has its changes gives no other reason for refusing it.
-10. While it has tries left, a transaction never waits on a silent node for longer than `--timeout`.
+10. With `--timeout`, a transaction that has tries left, and hasn't been refused, never ends as lost
+    or waits on one node for longer than the timeout.
 
 ## Other rules
 - A transaction runs all its statements at the moment that it begins. Constraints are checked after
@@ -45,14 +46,18 @@ Each try counts as a transaction in 1 to 7.
 - Deleting a parent doesn't delete its children. It's refused unless the same transaction deletes or
   moves them.
 - An aborted try can't make another one abort. With `--retries`, the next begins when its own node
-  reaches the abort, which may be later than the abort's line. A refusal or a loss starts no further
-  try, and nor does a commit.
+  reaches the abort, which may be later than the abort's line. A refusal starts no further try, and
+  nor does a commit.
 - A retry sees all the verdicts that its node reached together with the abort. It's submitted after
   any lines that are due in the same millisecond, so a crash then loses it.
 - A try times out if its own node has no verdict `--timeout` ms after it was submitted, even if that
   node is down, it has no tries left, or another node's verdict is already printed. It stays
   submitted, and may still commit. If it's aborted, that starts no further try.
-- After a timeout, the next try begins at once on the next node, and draws on `--retries` too.
+- After a timeout, or a loss in a run with `--timeout`, the next try begins at once on the next node,
+  and draws on `--retries` too. A loss prints no timeout line. If every node is down, all the tries
+  are lost in that millisecond.
+- A `crash` line first takes down all its nodes and prints its losses. Those tries then move on in
+  that order, and each goes past any nodes that are down before the next one moves.
 - Timeouts come last in their millisecond, in the order that the tries were submitted. So a verdict
   then is in time, and the next try meets that millisecond's commits, crashes and restarts.
 - On a node that hasn't reached its transaction's commit, a retry runs as usual. If it's submitted, it's

@@ -48,8 +48,14 @@ further try, and gives that reason before any other. So nothing is sold twice:
 
 A transaction that only checks has no changes, so more than one of its tries may commit.
 
-A try that's refused or lost is the last, even if `--retries` allows more. So if the next node is
-down, the transaction goes on waiting for the try that timed out.
+With `--timeout`, a try that's lost also moves on at once to the next node, if `--retries` leaves it
+another. Without `--timeout`, a lost try is the last.
+
+     807 ms  timeout buy on n3: no verdict after 204 ms
+     807 ms  lose    buy#2 on n4: the node is down
+     819 ms  commit  buy#3 on n5
+
+A try that's refused is the last, even if `--retries` allows more.
 
 The summary counts a transaction once: as committed if a try did, and otherwise by its
 highest-numbered try. It then says how many retries were made and how many of them committed.
@@ -145,8 +151,9 @@ These are proved of each node by itself.
   has to stop the program is only tested.
 - The audit checks that all nodes reached the same verdicts, pruned at the same points and have the
   same rows, that each try ended exactly once, and that none needed pruned history.
-- It also checks that an abort or a timeout with tries left was followed by another try, that no try
-  came after a transaction's last, and that no transaction which writes committed twice.
+- It also checks that an abort, a timeout or, with `--timeout`, a loss was followed by another try if
+  one was left, that no try came after a transaction's last, and that no transaction which writes
+  committed twice.
 
 ## What's only tested
 
@@ -166,7 +173,8 @@ These are proved of each node by itself.
   each millisecond of a retry.
 - **Timeouts:** the model checks that just the tries with late verdicts time out, each at its exact
   millisecond and in order, and that the next, if one is left, begins then on the next node. One test
-  silences a node at each millisecond of a try.
+  silences a node at each millisecond of a try. The model checks the same of the try after a loss, and
+  one test draws overlapping crashes of several nodes.
 - **Text:** reading scenarios, making workloads, and the wording and counts in the output. That
   includes which columns are unique or refer to a parent, which the proofs take as given.
 

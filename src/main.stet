@@ -20,8 +20,8 @@ data Run {
   delay: network.Delay = 10,     // the longest that a message takes
   loss: network.Loss = 0,        // how many messages are lost
   repeats: network.Percent = 0,  // how many messages are sent twice
-  retries: Retries = 0,          // how many more tries a transaction gets after aborts and timeouts
-  timeout: Timeout?,             // how long a try waits for its node's verdict
+  retries: Retries = 0,          // how many more tries a transaction may have
+  timeout: Timeout?,             // how long a try waits for a verdict; lost tries also move on
   each_node: Bool,               // print every node's verdicts
   rows: Bool,                    // print the final rows
 }

@@ -58,7 +58,7 @@ type Cluster {
   steps: [Step],
   retries: Retries,
   timeout: Timeout?,
-  retriable: Map<Text, Attempt> = Map(),  // The tries that get another if they abort or time out.
+  retriable: Map<Text, Attempt> = Map(),  // The tries whose transactions have another left.
   awaited: Set<Text> = Set(),             // The submitted tries that can still time out.
   nodes: List<Node>,
   outages: List<Size>,  // How many crashes each node is in, since they may overlap.
@@ -126,10 +126,7 @@ fn Cluster.start(edit self, activity: Activity) {
   if activity is not :run(_, _) { @ticks_since_fault = 0 }
   match activity {
     :run(id, request) => @begin(id, request)
-    :crash(ids) => for id in ids {
-      if @is_up(id) { @crash(id) }
-      @outages[id] += 1
-    }
+    :crash(ids) => @crash(ids)
     :isolate(ids) => {
       @network.isolate(ids)
       @record(:isolated(ids))
@@ -156,7 +153,11 @@ fn Cluster.finish(edit self, activity: Activity) {
 }
 
 fn Cluster.begin(edit self, id: Size, request: Transaction) {
-  if not @is_up(id) { return @record(:lost(id, request.name)) }
+  if not @is_up(id) {
+    @record(:lost(id, request.name))
+    return @move_on(id, request.name)
+  }
+
   @nodes[id].begin(request) catch refusal {
     @record(:refused(id, request.name, @nodes[id].replica.certifier.commits, refusal))
   }
@@ -177,7 +178,12 @@ fn Cluster.submit(edit self, id: Size, name: Str) {
 fn Cluster.time_out(edit self, id: Size, name: Str, waited: Timeout) {
   if not @awaited.swap_remove(name) { return }
   @record(:timed_out(id, name, waited))
-  @retry((id + 1) % @nodes.size, name)
+  @move_on(id, name)
+}
+
+// Follows a try that timed out or was lost with one on the next node. Only runs with a timeout do.
+fn Cluster.move_on(edit self, from: Size, name: Str) {
+  if @timeout is not none { @retry((from + 1) % @nodes.size, name) }
 }
 
 fn Cluster.allow_retry(edit self, name: Str, attempt: Attempt) {
@@ -196,10 +202,24 @@ fn Cluster.retry(edit self, id: Size, previous: Str) {
   @schedule(@now + step.duration, :submit_retry(id, name))
 }
 
-fn Cluster.crash(edit self, id: Size) {
-  @record(:crashed(id))
-  for name in @nodes[id].open.keys() { @record(:lost(id, name)) }
-  @nodes[id].crash()
+// All the nodes go down before any try moves on, so none begins on a node that's about to.
+fn Cluster.crash(edit self, ids: [Size]) {
+  var losses = List<(Size, Text)>()
+  for id in ids {
+    if @is_up(id) {
+      @record(:crashed(id))
+      for name in @nodes[id].open.keys() {
+        @record(:lost(id, name))
+        losses.push((id, name))
+      }
+
+      @nodes[id].crash()
+    }
+
+    @outages[id] += 1
+  }
+
+  for (id, name) in losses { @move_on(id, name) }
 }
 
 fn Cluster.arrive(edit self, take message: Message) {
