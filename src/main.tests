@@ -776,3 +776,15 @@ test "each lost try has moved on to a running node before the next one moves" wi
       == "a on n1, b on n1, a#2 on n2, a#3 on n3, b#2 on n2, b#3 on n3"
   })
 }
+
+test "a doubled = in a check is bad input, and charges nobody twice" with scenarios {
+  script = """
+    table orders state charges:number
+    at 0 run setup on n1: insert orders/1 state=paid charges=1
+    at 500 run pay on n1: check orders/1 state{each("!==", "==")}paid; update orders/1 state=paid charges+=1
+    """
+  with_tool(() => {
+    expect run_command("run", input: script)
+      == rejected("line 3: the value '=paid' can't begin with =")
+  })
+}
