@@ -53,6 +53,32 @@ test "a condition is read at its first symbol, and written back as it was" {
     and shop().condition_text("users", condition) == word
 }
 
+// The one value that a statement stores or compares with, or none if it's bad input.
+fn value_in(statement: Str) -> Text? {
+  action = shop().parse_statement(statement).action catch _ { return none }
+  match action {
+    :check([condition]) => cell_text(condition.cell)
+    :update([:set(_, cell)]) => cell_text(cell)
+    :insert(row) if row.first_where(cell => cell is not :null | :number(_)) is some(cell) =>
+      cell_text(cell)
+    else => panic("it should have one value")
+  }
+}
+
+test "however symbols are run together, every = right after an operator is a mistake" {
+  (verb, operators) =
+    each<(Str, List<Str>)>(("check", ["=", "!="]), ("insert", ["="]), ("update", ["="]))
+  target = each("users/1 name", "users/1 email", "orders/1 user")
+  symbols = ["", "=", "!", "<", ">", "+"]
+  for start in symbols.flat_map(a => symbols.flat_map(b => symbols.map(c => "{a}{b}{c}"))) {
+    for rest in [start, "{start}paid", "{start}YQ=="] {
+      value = operators.filter_map(operator => rest.strip_prefix(operator)).first()
+      expected: Text? = if value is some(text) and not text.starts_with("=") { text } else { none }
+      expect (rest, value_in("{verb} {target}{rest}")) == (rest, expected)
+    }
+  }
+}
+
 test "a check takes any number of conditions, and an absent none" {
   expect shop().parse_statement("check users/1 credit<=5 name!=null email=a").action == :check([
     Condition { column: 2, comparison: :at_most, cell: :number(5) },
