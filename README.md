@@ -84,6 +84,11 @@ highest-numbered try. It then says how many retries were made and how many of th
 A condition is `COLUMN=VALUE` or `COLUMN!=VALUE`, and a number column also takes `<`, `<=`, `>` and
 `>=`. A check sees the statements before it, and one that fails refuses the transaction.
 
+These are bad input, and the message names the line:
+
+- A value that begins with `=`, in a check, an insert or an update, as in `state==paid` or
+  `state!==paid`. Later in a value it's fine, as in `token=YQ==`.
+
 ## What's proved
 
 These are proved of the real node code, for any number of nodes, however messages are lost, repeated

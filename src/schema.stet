@@ -133,6 +133,10 @@ fn parse_cell(table: Str, column: Column, value: Str) -> Cell {
   match column.kind {
     :number => :number(parse_number(value))
     _ if value == "null" => :null
+    // Otherwise `state!==paid` would compare with "=paid", and pass.
+    _ if value.starts_with("=") => fail Mistake {
+      message: "the value '{value}' can't begin with =",
+    }
     :text => :text(value)
     :unique => :unique(UniqueValue { table, column: column.name, value })
     :reference(parent) => :reference(RowId { table: parent, key: value })

@@ -39,7 +39,7 @@ test "a mistake in a statement is explained" {
 test "a condition is read at its first symbol, and written back as it was" {
   word = each(
     "name=<a",
-    "name==",
+    "name=YQ==",
     "name!=a>=b",
     "name=",
     "email!=null",
@@ -95,6 +95,7 @@ test "a mistake in a condition is explained" {
   expect mistake_in("check users/1 {word}") == "'{word}' isn't a condition, as in stock>=1"
   expect mistake_in("check users/1 credit+=1") == "users has no column 'credit+'"
   expect mistake_in("check users/1 =1") == "users has no column ''"
+  expect mistake_in("check users/1 name==") == "the value '=' can't begin with ="
   expect mistake_in("check users/1 name>=Ann") == ">= needs a number column"
   expect mistake_in("check orders/1 user<2") == "< needs a number column"
   expect mistake_in("check users/1 credit{each("!=null", "==1", "=>1", "<>1", "<")}")
