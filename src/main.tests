@@ -788,3 +788,15 @@ test "a doubled = in a check is bad input, and charges nobody twice" with scenar
       == rejected("line 3: the value '=paid' can't begin with =")
   })
 }
+
+test "a no-break space between two values is bad input" with scenarios {
+  script = """
+    table users name email:unique
+    at 0 run a on n1: insert users/1 name=Ann\u{a0}email=a
+    at 500 run b on n1: insert users/2 email=a
+    """
+  with_tool(() => {
+    expect run_command("run", input: script)
+      == rejected("line 2: the line has a no-break space (U+00A0), which isn't a space or a tab")
+  })
+}
