@@ -36,3 +36,41 @@ test "a mistake is reported with its line" {
   expect mistake_in("table t\nat 0 run a on n1: insert t/1\nat 0 run a on n2: insert t/2")
     == "3: there's already a transaction a"
 }
+
+// Each kind of line. The comments are the third and the last.
+const sample: List<Text> = [
+  "nodes 2",
+  "table users name email:unique",
+  " # Ann signs up.",
+  "at 0 run a on n1 for 5: insert users/1 name=Ann email=a; check users/1 name!=Bob",
+  "",
+  "at 3 crash n2",
+  "# The end.",
+]
+
+// Unicode's White_Space, without the space, the tab, LF and CR.
+const odd_spaces: Str = "\u{b}\u{c}\u{85}\u{a0}\u{1680}\u{2000}\u{2001}\u{2002}\u{2003}\u{2004}"
+  + "\u{2005}\u{2006}\u{2007}\u{2008}\u{2009}\u{200a}\u{2028}\u{2029}\u{202f}\u{205f}\u{3000}"
+
+test "wherever odd white space is put, it's in a comment or it's named as a mistake" {
+  space = each(odd_spaces.char_list())
+  for index, line in sample {
+    for at in 0..=line.size {
+      var lines = copy sample
+      lines[index].insert(at, "{space}")
+      if line[..at].has('#') {
+        expect parse(lines.join("\n")) == parse(sample.join("\n"))
+      } else {
+        mistake = mistake_in(lines.join("\n"))
+        expect mistake.starts_with("{index + 1}: ") and mistake.is_ascii()
+        expect mistake.contains("U+{Int(space).hex(4).upper_ascii()}")
+      }
+    }
+  }
+}
+
+test "spaces and tabs are alike, and may pad a line" {
+  gap = each("\t", " \t ")
+  padded = sample.map(line => "{gap}{line.replace(" ", gap)}{gap}")
+  expect parse(padded.join("\n")) == parse(sample.join("\n"))
+}
