@@ -88,6 +88,7 @@ These are bad input, and the message names the line:
 
 - A value that begins with `=`, in a check, an insert or an update, as in `state==paid` or
   `state!==paid`. Later in a value it's fine, as in `token=YQ==`.
+- Outside a comment, any Unicode white space other than a space or a tab, such as a no-break space.
 
 ## What's proved
 

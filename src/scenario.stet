@@ -4,6 +4,7 @@ import ./schema { Mistake, Schema }
 import ./transaction { Transaction }
 
 const default_nodes = 3
+const padding = ascii_set(" \t\r")
 
 pub data Scenario { nodes: Size, schema: Schema, steps: List<Step> }
 pub data Step { start: Millis, duration: Millis, activity: Activity }
@@ -20,7 +21,7 @@ pub fn node_name(id: Size) -> Text { "n{id + 1}" }
 pub fn parse(text: Str) -> Scenario {
   var parser = Parser {}
   for index, line in text.lines() {
-    parser.read_line(line.trim()) catch e {
+    parser.read_line(line.trim_chars(padding)) catch e {
       fail InvalidLine { number: index + 1, message: e.message }
     }
   }
@@ -40,10 +41,7 @@ fn Parser.node_count(self) -> Size { @nodes else default_nodes }
 fn Parser.read_line(edit self, line: Str) {
   if line.is_empty() or line.starts_with("#") { return }
 
-  // Keys and values are printed as they are, so they mustn't be able to drive a terminal.
-  if line.char_list().any(c => c != '\t' and c.is_unsafe_to_print()) {
-    fail Mistake { message: "the line has a control character" }
-  }
+  for c in line.chars { check_character(c) }
 
   words = line.words().list()
   match words {
@@ -52,6 +50,20 @@ fn Parser.read_line(edit self, line: Str) {
     ["at", ..] => @read_step(line)
     else => fail Mistake { message: "expected 'nodes COUNT', 'table NAME ...' or 'at MS ...'" }
   }
+}
+
+fn check_character(c: Char) {
+  if c is ' ' | '\t' { return }
+
+  // It would look like a gap between two words, but join them.
+  if c.is_space() {
+    name = if c == '\u{a0}' { "a no-break space" } else { "white space" }
+    code = Int(c).hex(4).upper_ascii()
+    fail Mistake { message: "the line has {name} (U+{code}), which isn't a space or a tab" }
+  }
+
+  // Keys and values are printed as they are, so they mustn't be able to drive a terminal.
+  if c.is_unsafe_to_print() { fail Mistake { message: "the line has a control character" } }
 }
 
 fn Parser.read_nodes(edit self, word: Str) {
