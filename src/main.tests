@@ -800,3 +800,34 @@ test "a no-break space between two values is bad input" with scenarios {
       == rejected("line 2: the line has a no-break space (U+00A0), which isn't a space or a tab")
   })
 }
+
+test "a file whose lines end in a lone CR is bad input, though it starts with a comment"
+    with scenarios {
+  with_tool(() => {
+    expect run_command("run", input: "# A shop\rtable items\rat 0 run a on n1: insert items/pen\r")
+      == rejected("line 1: a carriage return (CR) has text after it; end lines with LF or CRLF")
+  })
+}
+
+test "CRLF, tabs, a no-break space in a comment and a later = in a value are fine" with scenarios {
+  script = """
+    # Zoë\u{a0}signs up\r
+    nodes 1\r
+    table users name token:unique\r
+    at 0 run a on n1: insert users/1\tname=Zoë token=YQ==\r
+    at 10 run b on n1: check users/1 token=YQ== name!=a=b\r
+
+    """
+  output = """
+         0 ms  commit  a on n1
+        10 ms  commit  b on n1
+       100 ms  prune   history through commit 2: 2 dropped, 0 kept
+
+    users/1 name=Zoë token=YQ==
+
+    2 committed, 0 aborted, 0 refused, 0 lost.
+    The network dropped 0 of 0 messages.
+    Every node reached the same verdicts, and has the same rows.
+    """
+  expect_output("run --rows", script, output)
+}
