@@ -74,3 +74,22 @@ test "spaces and tabs are alike, and may pad a line" {
   padded = sample.map(line => "{gap}{line.replace(" ", gap)}{gap}")
   expect parse(padded.join("\n")) == parse(sample.join("\n"))
 }
+
+test "however its lines end, a scenario is read whole, or the CR that hides text is named" {
+  text = sample.map(line => line + each("\n", "\r\n", "\r")).join("")
+  lines = text.split('\n').list()
+  if lines.find_where(line => line.cut('\r').1 is some(rest) and not rest.is_blank()) is some(at) {
+    expect mistake_in(text).starts_with("{at + 1}: a carriage return")
+  } else {
+    expect parse(text) == parse(sample.join("\n"))
+  }
+}
+
+test "a CR before text is a mistake wherever it is in a line" {
+  index = each(0..sample.size)
+  for at in 0..sample[index].size {
+    var lines = copy sample
+    lines[index].insert(at, "\r")
+    expect mistake_in(lines.join("\n")).starts_with("{index + 1}: a carriage return")
+  }
+}
