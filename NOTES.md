@@ -84,5 +84,7 @@ Each try counts as a transaction in 1 to 7.
   need no parent. A number can't be null or be compared with it, and `null` can't be a key.
 - Keys and values have no spaces or semicolons, and are compared exactly, so `Ann` isn't `ann`.
 - A key may begin with `=`, though a value can't. So no row can refer to a row with such a key.
+- CRs at the very end of a line or of the file are ignored. Any other is bad input, even if only spaces
+  follow it.
 - A table can refer to itself, or to one that's declared above it. A `#` only starts a comment at the
   start of a line.

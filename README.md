@@ -89,6 +89,8 @@ These are bad input, and the message names the line:
 - A value that begins with `=`, in a check, an insert or an update, as in `state==paid` or
   `state!==paid`. Later in a value it's fine, as in `token=YQ==`.
 - Outside a comment, any Unicode white space other than a space or a tab, such as a no-break space.
+- A carriage return (CR) with more text after it on its line, even in a comment. Lines end in LF or
+  CRLF.
 
 ## What's proved
 

@@ -4,7 +4,7 @@ import ./schema { Mistake, Schema }
 import ./transaction { Transaction }
 
 const default_nodes = 3
-const padding = ascii_set(" \t\r")
+const padding = ascii_set(" \t")
 
 pub data Scenario { nodes: Size, schema: Schema, steps: List<Step> }
 pub data Step { start: Millis, duration: Millis, activity: Activity }
@@ -21,7 +21,7 @@ pub fn node_name(id: Size) -> Text { "n{id + 1}" }
 pub fn parse(text: Str) -> Scenario {
   var parser = Parser {}
   for index, line in text.lines() {
-    parser.read_line(line.trim_chars(padding)) catch e {
+    parser.read_line(line.trim_end_chars("\r").trim_chars(padding)) catch e {
       fail InvalidLine { number: index + 1, message: e.message }
     }
   }
@@ -39,6 +39,11 @@ type Parser {
 fn Parser.node_count(self) -> Size { @nodes else default_nodes }
 
 fn Parser.read_line(edit self, line: Str) {
+  // An editor may show what follows as a new line, so not even a comment may hide it.
+  if line.has('\r') {
+    fail Mistake { message: "a carriage return (CR) has text after it; end lines with LF or CRLF" }
+  }
+
   if line.is_empty() or line.starts_with("#") { return }
 
   for c in line.chars { check_character(c) }

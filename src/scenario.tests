@@ -85,6 +85,11 @@ test "however its lines end, a scenario is read whole, or the CR that hides text
   }
 }
 
+test "CRs at the very end of a line are ignored" {
+  expect parse("# A comment.\r\r\nnodes 2 \r\r\n\r\r\ntable t\r") == parse("nodes 2\ntable t")
+  expect mistake_in("nodes 2\r \n").starts_with("1: a carriage return")
+}
+
 test "a CR before text is a mistake wherever it is in a line" {
   index = each(0..sample.size)
   for at in 0..sample[index].size {
