@@ -1,13 +1,7 @@
 # Notes
 
 ## Open questions
-- **What should a retry do when an earlier try, which timed out, has committed after all?** Run
-  afresh, as the timeout ticket asks, it would sell the same order twice and break rule 9. The rule
-  wins: the retry begins and is counted, but a node that has that commit refuses it, as in
-  `refuse  buy#2 on n1: buy has already committed`. An abort would break rule 5.
-- **May a transaction that only checks commit in more than one try?** For now it may, after a timeout.
-  It changes nothing, so rule 9 holds, and the summary's first line counts it once. Stopping it would
-  take an abort without a conflict, or no retry after its timeout.
+None.
 
 ## Rules that must always hold
 Each try counts as a transaction in 1 to 7.
@@ -68,7 +62,9 @@ Each try counts as a transaction in 1 to 7.
 - A node that stays away is never evicted. The others go on committing, but keep the history that it
   may still need.
 - A node that's cut off from the majority still accepts writes. They wait for their verdicts.
-- A crash or a partition stops the messages that are due while it lasts, whenever they were sent.
+- A partition drops the messages that are due across it while it lasts, whenever they were sent.
+- Messages sent before their node crashed still arrive. Those due at a crashed node don't, but the
+  crash doesn't add them to the count of dropped messages.
 - A crash keeps a node's votes, log, rows, history and submitted transactions.
 - Every crash and partition ends, and a run goes on until every node has every verdict. So `--loss`
   stops at 99.

@@ -55,7 +55,8 @@ another. Without `--timeout`, a lost try is the last.
      807 ms  lose    buy#2 on n4: the node is down
      819 ms  commit  buy#3 on n5
 
-A try that's refused is the last, even if `--retries` allows more.
+A try that's refused is the last, even if `--retries` allows more, and even if its node is behind the
+others. An earlier try that timed out may still commit after that refusal.
 
 The summary counts a transaction once: as committed if a try did, and otherwise by its
 highest-numbered try. It then says how many retries were made and how many of them committed.
@@ -206,3 +207,7 @@ A run is held in memory, and the log is never compacted. A million transactions 
 about a minute and 4 GB. Each retry adds to that, and a short timeout can make many. Every node talks
 to every other, so messages grow with the square of the cluster's size, and time with nearly its
 cube. There's no limit on nodes, and too large a cluster runs out of memory, which exits with 102.
+
+There's no ceiling on how long a node takes to serve again after a long absence. After an hour cut off
+from a busy cluster, one took over 20 s of simulated time. Each long fault can also cost 1,000 rounds
+of messages, so 1,000 one-minute partitions of 15 nodes take over a minute to run.

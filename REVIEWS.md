@@ -1,5 +1,7 @@
 # Reviews
 
+The owner has since settled questions 1 to 9 below. README.md and NOTES.md say what holds today.
+
 ## 2027-01-06, at 7b771f5
 
 **No bug found.**
