@@ -54,8 +54,8 @@ Each try counts as a transaction in 1 to 7.
   that order, and each goes past any nodes that are down before the next one moves.
 - Timeouts come last in their millisecond, in the order that the tries were submitted. So a verdict
   then is in time, and the next try meets that millisecond's commits, crashes and restarts.
-- On a node that hasn't reached its transaction's commit, a retry runs as usual. If it's submitted, it's
-  aborted for writing the same rows.
+- A node that hasn't reached an earlier try's commit can't know of it. There a retry may be refused
+  for its statements, or run and be aborted for writing the same rows.
 - Each node remembers which transactions have changed its rows. That survives a crash, is never
   pruned, and isn't counted in a prune line.
 - A transaction counts as committed if any try did, and otherwise by its highest-numbered try.
