@@ -1,34 +1,24 @@
 // These tests run the real main on a simulated machine.
-import server/scenarios { CommandResult, run_command, write_file }
-
-const shop: Str = embed "../examples/shop.txt"
-const shop_output: Str = embed "../examples/shop.out"
-
-fn with_tool(scene: fn()) {
-  scenarios.run(main, autostart: false, files: [("shop.txt", shop)], scene)
+import server/scenarios
+import ./command/harness {
+  buy_pen, certify, expect_bad_option, expect_excerpt, expect_output, expect_sale, output_of,
+  pen_shop, rejected, shop, shop_output,
 }
 
 test "the example shows each kind of conflict" with scenarios {
-  with_tool(() => {
-    expect run_command("run shop.txt --rows") == CommandResult { stdout: shop_output }
-  })
+  expect output_of("run shop.txt --rows") == shop_output
 }
 
 test "an empty scenario runs, and --rows says that there are none" with scenarios {
-  with_tool(() => {
-    expect run_command("run --rows", input: "").stdout
-      .starts_with("\nThere are no rows.\n\n0 committed")
-  })
+  expect output_of("run --rows").starts_with("\nThere are no rows.\n\n0 committed")
 }
 
 test "--each-node prints a verdict for every node" with scenarios {
-  with_tool(() => {
-    output = run_command("run --each-node", input: shop).stdout
-    for node in ["n1", "n2", "n3"] {
-      expect output.count("[{node}] abort   spend_60 on n2: users/1 was written first by spend_70")
-        == 1
-    }
-  })
+  expect_excerpt("run --each-node", shop, ["spend_60"], """
+    211 ms  [n2] abort   spend_60 on n2: users/1 was written first by spend_70
+    211 ms  [n3] abort   spend_60 on n2: users/1 was written first by spend_70
+    215 ms  [n1] abort   spend_60 on n2: users/1 was written first by spend_70
+    """)
 }
 
 test "a transaction that never reaches the stream says why" with scenarios {
@@ -45,42 +35,33 @@ test "a transaction that never reaches the stream says why" with scenarios {
     at 7 crash n1 for 2
     at 8 run h on n1: delete t/2
     """
-  with_tool(() => {
-    lines = run_command("run", input: script).stdout.lines().map(line => Text(line.trim()))
-    expect lines.join("\n") == """
-      0 ms  commit  a on n1
-      1 ms  refuse  b on n1: t/1 already exists
-      2 ms  refuse  c on n1: t/3 doesn't exist
-      3 ms  refuse  d on n1: a number in t/1 would overflow
-      4 ms  refuse  e on n1: t/2 needs t.code=x, which is in t/1
-      5 ms  refuse  f on n1: t/2 refers to t/3, which doesn't exist
-      6 ms  refuse  g on n1: t/1 is the parent of t/2
-      7 ms  crash   n1
-      8 ms  lose    h on n1: the node is down
-      9 ms  restart n1
-      100 ms  prune   history through commit 1: 4 dropped, 0 kept
+  output = """
+         0 ms  commit  a on n1
+         1 ms  refuse  b on n1: t/1 already exists
+         2 ms  refuse  c on n1: t/3 doesn't exist
+         3 ms  refuse  d on n1: a number in t/1 would overflow
+         4 ms  refuse  e on n1: t/2 needs t.code=x, which is in t/1
+         5 ms  refuse  f on n1: t/2 refers to t/3, which doesn't exist
+         6 ms  refuse  g on n1: t/1 is the parent of t/2
+         7 ms  crash   n1
+         8 ms  lose    h on n1: the node is down
+         9 ms  restart n1
+       100 ms  prune   history through commit 1: 4 dropped, 0 kept
 
-      1 committed, 0 aborted, 6 refused, 1 lost.
-      The network dropped 0 of 0 messages.
-      Every node reached the same verdicts, and has the same rows.
-      """
-  })
-}
-
-fn rejected(message: Str) -> CommandResult {
-  CommandResult { exit_code: 2, stderr: "certify: {message}\n" }
+    1 committed, 0 aborted, 6 refused, 1 lost.
+    The network dropped 0 of 0 messages.
+    Every node reached the same verdicts, and has the same rows.
+    """
+  expect_output("run", script, output)
 }
 
 test "bad input exits with 2, and simulates nothing" with scenarios {
-  with_tool(() => {
-    write_file("binary", [u8('\n'), 255])
-    expect run_command("run binary") == rejected("line 2: the line isn't UTF-8")
-    expect run_command("run x") == rejected("\"x\": no such file or folder")
-    expect run_command("run", input: "nodes two")
-      == rejected("line 1: 'two' isn't a number of nodes")
-    expect run_command("run shop.txt --loss 100").exit_code == 2
-    expect run_command("run shop.txt --delay 0").exit_code == 2
-  })
+  expect certify("run shop.txt", shop_file: [u8('\n'), 255])
+    == rejected("line 2: the line isn't UTF-8")
+  expect certify("run x") == rejected("\"x\": no such file or folder")
+  expect certify("run", "nodes two") == rejected("line 1: 'two' isn't a number of nodes")
+  expect_bad_option("loss", "100")
+  expect_bad_option("delay", "0")
 }
 
 test "a damaged scenario is refused, or else passes its audit" (position: u16, byte: u8?) {
@@ -92,26 +73,17 @@ test "a damaged scenario is refused, or else passes its audit" (position: u16, b
 }
 
 test "a generated workload runs, and its seeds decide everything" with scenarios {
-  with_tool(() => {
-    script = run_command("generate --nodes 5 --transactions 400 --faults 3").stdout
-    expect run_command("generate --nodes 5 --transactions 400 --faults 3").stdout == script
-    expect run_command("generate --seed 2").stdout != run_command("generate").stdout
+  script = output_of("generate --nodes 5 --transactions 400 --faults 3")
+  expect output_of("generate --nodes 5 --transactions 400 --faults 3") == script
+  expect output_of("generate --seed 2") != output_of("generate")
 
-    played = run_command("run --loss 10", input: script)
-    expect played.exit_code == 0
-    for reason in ["was written first", " stored in ", " deleted\n", " wrote\n"] {
-      expect played.stdout.contains(reason)
-    }
+  output = output_of("run --loss 10", script)
+  for reason in ["was written first", " stored in ", " deleted\n", " wrote\n"] {
+    expect output.contains(reason)
+  }
 
-    expect run_command("run --loss 10", input: script) == played
-    expect run_command("run --loss 10 --seed 2", input: script) != played
-  })
-}
-
-fn expect_output(command: Str, script: Str, output: Str) {
-  with_tool(() => {
-    expect run_command(command, input: script) == CommandResult { stdout: "{output}\n" }
-  })
+  expect output_of("run --loss 10", script) == output
+  expect output_of("run --loss 10 --seed 2", script) != output
 }
 
 test "a check that fails refuses its transaction for good, and says why" with scenarios {
@@ -156,9 +128,7 @@ test "a malformed check is bad input" with scenarios {
     at 0 run a on n1: check users/1 credit>=1
     at 5 run b on n1: check users/1 name>=Ann
     """
-  with_tool(() => {
-    expect run_command("run", input: script) == rejected("line 3: >= needs a number column")
-  })
+  expect certify("run", script) == rejected("line 3: >= needs a number column")
 }
 
 test "two doctors can't both go off call, each trusting the other to stay" with scenarios {
@@ -227,9 +197,9 @@ test "with checks and retries, a shop sells just what's in stock" with scenarios
     table items stock:number
     table orders item->items
     at 0 run setup on n1: insert items/pen stock=2
-    at 1003 run a on n1 for 11: check items/pen stock>=1; update items/pen stock+=-1; insert orders/a item=pen
-    at 1004 run b on n1 for 13: check items/pen stock>=1; update items/pen stock+=-1; insert orders/b item=pen
-    at 1005 run c on n1 for 17: check items/pen stock>=1; update items/pen stock+=-1; insert orders/c item=pen
+    at 1003 run a on n1 for 11: {buy_pen}; insert orders/a item=pen
+    at 1004 run b on n1 for 13: {buy_pen}; insert orders/b item=pen
+    at 1005 run c on n1 for 17: {buy_pen}; insert orders/c item=pen
     """
   output = """
          0 ms  commit  setup on n1
@@ -320,20 +290,15 @@ test "a retry runs afresh, so it can be refused" with scenarios {
 }
 
 test "--retries is from 0 to 100" with scenarios {
-  with_tool(() => {
-    expect run_command("run shop.txt --rows --retries 0") == CommandResult { stdout: shop_output }
-    played =
-      run_command("run --retries {each("101", "-1", "1.5", "many")}", input: "table users name\n")
-    expect played.exit_code == 2 and played.stdout == "" and played.stderr.contains("retries")
-  })
+  expect output_of("run shop.txt --rows --retries 0") == shop_output
+  expect_bad_option("retries", each("101", "-1", "1.5", "many"))
 }
 
 test "a try that times out is followed on the next node, and n1 follows the last" with scenarios {
   script = """
-    table items stock:number
-    at 0 run setup on n1: insert items/pen stock=5
+    {pen_shop(5)}
     at 500 isolate n3 for 1000
-    at 603 run buy on n3 for 14: check items/pen stock>=1; update items/pen stock+=-1
+    at 603 run buy on n3 for 14: {buy_pen}
     """
   output = """
          4 ms  commit  setup on n1
@@ -357,10 +322,9 @@ test "a try that times out is followed on the next node, and n1 follows the last
 
 test "with no tries left, a try times out and may still commit" with scenarios {
   script = """
-    table items stock:number
-    at 0 run setup on n1: insert items/pen stock=5
+    {pen_shop(5)}
     at 500 isolate n3 for 1000
-    at 603 run buy on n3 for 14: check items/pen stock>=1; update items/pen stock+=-1
+    at 603 run buy on n3 for 14: {buy_pen}
     """
   output = """
          4 ms  commit  setup on n1
@@ -383,10 +347,9 @@ test "with no tries left, a try times out and may still commit" with scenarios {
 test "a transaction moves on past each silent node in turn" with scenarios {
   script = """
     nodes 5
-    table items stock:number
-    at 0 run setup on n1: insert items/pen stock=5
+    {pen_shop(5)}
     at 500 isolate n4 n5 for 1000
-    at 603 run buy on n4: check items/pen stock>=1; update items/pen stock+=-1
+    at 603 run buy on n4: {buy_pen}
     """
   output = """
          4 ms  commit  setup on n1
@@ -412,12 +375,11 @@ test "a transaction moves on past each silent node in turn" with scenarios {
 
 test "a try times out while its node is down, and its late abort starts nothing" with scenarios {
   script = """
-    table items stock:number
-    at 0 run setup on n1: insert items/pen stock=1
+    {pen_shop(1)}
     at 500 isolate n3 for 1000
-    at 603 run buy on n3: check items/pen stock>=1; update items/pen stock+=-1
+    at 603 run buy on n3: {buy_pen}
     at 650 crash n3 for 400
-    at 700 run rival on n2: check items/pen stock>=1; update items/pen stock+=-1
+    at 700 run rival on n2: {buy_pen}
     """
   output = """
          4 ms  commit  setup on n1
@@ -445,10 +407,9 @@ test "a try times out while its node is down, and its late abort starts nothing"
 test "a retry that's lost on the next node moves on to the one after" with scenarios {
   script = """
     nodes 5
-    table items stock:number
-    at 0 run setup on n1: insert items/pen stock=5
+    {pen_shop(5)}
     at 500 isolate n3 for 1000
-    at 603 run buy on n3: check items/pen stock>=1; update items/pen stock+=-1
+    at 603 run buy on n3: {buy_pen}
     at 700 crash n4 for 300
     """
   output = """
@@ -476,9 +437,8 @@ test "a retry that's lost on the next node moves on to the one after" with scena
 
 test "the timeout counts from when a try is submitted" with scenarios {
   script = """
-    table items stock:number
-    at 0 run setup on n1: insert items/pen stock=5
-    at 603 run buy on n3 for 14: check items/pen stock>=1; update items/pen stock+=-1
+    {pen_shop(5)}
+    at 603 run buy on n3 for 14: {buy_pen}
     """
   output = """
          4 ms  commit  setup on n1
@@ -499,11 +459,10 @@ test "the timeout counts from when a try is submitted" with scenarios {
 test "after a timeout and then an abort, the next try stays on the aborted try's node"
     with scenarios {
   script = """
-    table items stock:number
-    at 0 run setup on n1: insert items/pen stock=5
+    {pen_shop(5)}
     at 500 isolate n3 for 1000
-    at 603 run buy on n3 for 34: check items/pen stock>=1; update items/pen stock+=-1
-    at 842 run rival on n2: check items/pen stock>=1; update items/pen stock+=-1
+    at 603 run buy on n3 for 34: {buy_pen}
+    at 842 run rival on n2: {buy_pen}
     """
   output = """
          4 ms  commit  setup on n1
@@ -528,36 +487,16 @@ test "after a timeout and then an abort, the next try stays on the aborted try's
 }
 
 test "--timeout is from 1 to 4,294,967,295" with scenarios {
-  with_tool(() => {
-    expect run_command("run shop.txt --timeout 1").exit_code == 0
-    expect run_command("run shop.txt --rows --timeout 4294967295")
-      == CommandResult { stdout: shop_output }
-    invalid = each("0", "4294967296", "-1", "1.5", "200ms")
-    played = run_command("run --timeout {invalid}", input: "table items stock:number\n")
-    expect played.exit_code == 2 and played.stdout == "" and played.stderr.contains("timeout")
-  })
+  expect certify("run shop.txt --timeout 1").exit_code == 0
+  expect output_of("run shop.txt --rows --timeout 4294967295") == shop_output
+  expect_bad_option("timeout", each("0", "4294967296", "-1", "1.5", "200ms"))
 }
 
 test "--each-node prints a timeout once, as it is" with scenarios {
-  with_tool(() => {
-    script = "table t\nat 0 isolate n3 for 500\nat 10 run a on n3: insert t/1"
-    output = run_command("run --timeout 200 --each-node", input: script).stdout
-    expect output.lines().filter(line => line.contains("timeout"))
-      == ["   210 ms  timeout a on n3: no verdict after 200 ms"]
-  })
-}
-
-// Plays these lines in a shop with five pens, and checks what's printed of `buy`, the stock and the
-// totals.
-fn expect_sale(options: Str, lines: Str, expected: Str) {
-  with_tool(() => {
-    script = "table items stock:number\nat 0 run setup on n1: insert items/pen stock=5\n{lines}"
-    played = run_command("run --rows {options}", input: script)
-    expect played.exit_code == 0
-    shown = played.stdout.lines()
-      .filter(line => ["buy", "stock=", "committed"].any(word => line.contains(word)))
-    expect shown.map(line => Text(line.trim())).join("\n") == expected
-  })
+  script = "table t\nat 0 isolate n3 for 500\nat 10 run a on n3: insert t/1"
+  expect_excerpt("run --timeout 200 --each-node", script, ["timeout"], """
+    210 ms  timeout a on n3: no verdict after 200 ms
+    """)
 }
 
 test "an order that committed before its node went silent isn't sold again" with scenarios {
@@ -624,7 +563,7 @@ test "the buyer of the last pen is told that the order has committed" with scena
     table items stock:number
     table users
     at 0 run setup on n1: insert items/pen stock=1
-    at 600 run buy on n3: check items/pen stock>=1; update items/pen stock+=-1
+    at 600 run buy on n3: {buy_pen}
     at 601 crash n3 for 1000
     at 2000 run join on n3: insert users/1
     at 2001 crash n3 for 1000
@@ -658,10 +597,9 @@ test "the buyer of the last pen is told that the order has committed" with scena
 
 test "with a timeout, a first try on a node that's down moves on" with scenarios {
   script = """
-    table items stock:number
-    at 0 run setup on n1: insert items/pen stock=5
+    {pen_shop(5)}
     at 500 crash n3 for 1000
-    at 600 run buy on n3 for 14: check items/pen stock>=1; update items/pen stock+=-1
+    at 600 run buy on n3 for 14: {buy_pen}
     """
   output = """
          4 ms  commit  setup on n1
@@ -685,9 +623,8 @@ test "with a timeout, a first try on a node that's down moves on" with scenarios
 test "a try that a crash loses moves on once all of that crash's nodes are down" with scenarios {
   script = """
     nodes 5
-    table items stock:number
-    at 0 run setup on n1: insert items/pen stock=5
-    at 600 run buy on n4 for 30: check items/pen stock>=1; update items/pen stock+=-1
+    {pen_shop(5)}
+    at 600 run buy on n4 for 30: {buy_pen}
     at 610 crash n4 n5 for 500
     """
   output = """
@@ -715,9 +652,8 @@ test "a try that a crash loses moves on once all of that crash's nodes are down"
 test "a transaction ends as lost once it has no tries left" with scenarios {
   script = """
     nodes 1
-    table items stock:number
-    at 0 run setup on n1: insert items/pen stock=5
-    at 600 run buy on n1 for 30: check items/pen stock>=1; update items/pen stock+=-1
+    {pen_shop(5)}
+    at 600 run buy on n1 for 30: {buy_pen}
     at 610 crash n1 for 5
     """
   output = """
@@ -770,11 +706,14 @@ test "each lost try has moved on to a running node before the next one moves" wi
     at 0 run b on n1 for 30: insert t/2
     at 10 crash n1 n2 n3 for 5
     """
-  with_tool(() => {
-    lines = run_command("run --timeout 100 --retries 3", input: script).stdout.lines()
-    expect lines.filter_map(line => line.cut_text("lose    ").1?.cut(':').0).join(", ")
-      == "a on n1, b on n1, a#2 on n2, a#3 on n3, b#2 on n2, b#3 on n3"
-  })
+  expect_excerpt("run --timeout 100 --retries 3", script, ["lose"], """
+    10 ms  lose    a on n1: the node is down
+    10 ms  lose    b on n1: the node is down
+    10 ms  lose    a#2 on n2: the node is down
+    10 ms  lose    a#3 on n3: the node is down
+    10 ms  lose    b#2 on n2: the node is down
+    10 ms  lose    b#3 on n3: the node is down
+    """)
 }
 
 test "a doubled = in a check is bad input, and charges nobody twice" with scenarios {
@@ -783,10 +722,7 @@ test "a doubled = in a check is bad input, and charges nobody twice" with scenar
     at 0 run setup on n1: insert orders/1 state=paid charges=1
     at 500 run pay on n1: check orders/1 state{each("!==", "==")}paid; update orders/1 state=paid charges+=1
     """
-  with_tool(() => {
-    expect run_command("run", input: script)
-      == rejected("line 3: the value '=paid' can't begin with =")
-  })
+  expect certify("run", script) == rejected("line 3: the value '=paid' can't begin with =")
 }
 
 test "a no-break space between two values is bad input" with scenarios {
@@ -795,18 +731,14 @@ test "a no-break space between two values is bad input" with scenarios {
     at 0 run a on n1: insert users/1 name=Ann\u{a0}email=a
     at 500 run b on n1: insert users/2 email=a
     """
-  with_tool(() => {
-    expect run_command("run", input: script)
-      == rejected("line 2: the line has a no-break space (U+00A0), which isn't a space or a tab")
-  })
+  expect certify("run", script)
+    == rejected("line 2: the line has a no-break space (U+00A0), which isn't a space or a tab")
 }
 
 test "a file whose lines end in a lone CR is bad input, though it starts with a comment"
     with scenarios {
-  with_tool(() => {
-    expect run_command("run", input: "# A shop\rtable items\rat 0 run a on n1: insert items/pen\r")
-      == rejected("line 1: a carriage return (CR) has text after it; end lines with LF or CRLF")
-  })
+  expect certify("run", "# A shop\rtable items\rat 0 run a on n1: insert items/pen\r")
+    == rejected("line 1: a carriage return (CR) has text after it; end lines with LF or CRLF")
 }
 
 test "CRLF, tabs, a no-break space in a comment and a later = in a value are fine" with scenarios {
