@@ -1,6 +1,6 @@
 // The command as a whole. The tests of each of its subjects are in command/.
 import server/scenarios
-import ./command/harness { expect_excerpt, output_of, shop, shop_output }
+import ./command/harness { expect_excerpt, expect_output, output_of, shop, shop_output }
 
 test "the example prints what examples/shop.out shows" with scenarios {
   expect output_of("run shop.txt --rows") == shop_output
@@ -24,6 +24,26 @@ test "a damaged scenario is refused, or else passes its audit" (position: u16, b
   if byte is some(new) { bytes[at] = new } else { bytes.truncate(at) }
   plan = scenario.parse(bytes.utf8_lossy()) catch _ { return }
   expect audit.find_breach(plan, simulation.run(plan, Settings {})) is none
+}
+
+test "generate prints its tables, its faults and then its transactions" with scenarios {
+  output = """
+    nodes 4
+    table users email:unique credit:number
+    table orders user->users
+    at 0 run setup on n1: insert users/guest0; insert users/1; insert orders/standing1; insert users/2; insert orders/standing2
+    at 128 isolate n3 for 128
+    at 116 crash n4 n1 for 278
+    at 105 run t1 on n3 for 10: insert users/guest1
+    at 110 run t2 on n3 for 12: update users/1 credit+=25
+    at 115 run t3 on n4 for 1: update users/2 email=mail0
+    at 120 run t4 on n3 for 8: delete users/guest0
+    at 125 run t5 on n3 for 15: update users/2 credit+=25
+    at 130 run t6 on n1 for 7: insert orders/6 user=guest0
+    at 135 run t7 on n4 for 3: insert users/guest2
+    at 140 run t8 on n2 for 13: insert orders/8 user=2; update users/2 credit+=-10
+    """
+  expect_output("generate --seed 3 --nodes 4 --transactions 8 --users 2 --faults 2", "", output)
 }
 
 test "a generated workload runs, and its seeds decide everything" with scenarios {

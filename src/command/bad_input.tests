@@ -22,6 +22,16 @@ test "--timeout is from 1 to 4,294,967,295" with scenarios {
   expect_bad_option("timeout", each("0", "4294967296", "-1", "1.5", "200ms"))
 }
 
+test "a transaction can't have the name of a retry" with scenarios {
+  script = """
+    table items
+    at 0 run buy on n1: insert items/pen
+    at 5 run buy#2 on n1: insert items/ink
+    """
+  expect certify("run --retries 1", script)
+    == rejected("line 3: 'buy#2' isn't a name of letters, digits and underscores")
+}
+
 test "a malformed check is bad input" with scenarios {
   script = """
     table users name credit:number

@@ -2,6 +2,30 @@
 import server/scenarios
 import ./harness { buy_pen, expect_excerpt, expect_output, expect_sale, pen_shop }
 
+test "a node is down until its last crash ends, and without a timeout a loss is final"
+    with scenarios {
+  script = """
+    nodes 1
+    table items
+    at 10 crash n1 for 20
+    at 20 crash n1 for 30
+    at 40 run add on n1: insert items/pen
+    """
+  output = """
+        10 ms  crash   n1
+        40 ms  lose    add on n1: the node is down
+        50 ms  restart n1
+
+    There are no rows.
+
+    0 committed, 0 aborted, 0 refused, 1 lost.
+    Retries: 0 made, 0 committed.
+    The network dropped 0 of 0 messages.
+    Every node reached the same verdicts, and has the same rows.
+    """
+  expect_output("run --retries 2 --rows", script, output)
+}
+
 test "with a timeout, a first try on a node that's down moves on" with scenarios {
   script = """
     {pen_shop(5)}
@@ -152,4 +176,47 @@ test "each lost try has moved on to a running node before the next one moves" wi
     10 ms  lose    b#2 on n2: the node is down
     10 ms  lose    b#3 on n3: the node is down
     """)
+}
+
+test "lost tries move on in the order that they were lost, from one node after another"
+    with scenarios {
+  script = """
+    nodes 5
+    table items
+    at 10 run a on n2 for 30: insert items/a
+    at 11 run b on n1 for 40: insert items/b
+    at 12 run c on n2 for 50: insert items/c
+    at 20 crash n2 n1 n3 for 5
+    """
+  output = """
+        20 ms  crash   n2
+        20 ms  lose    a on n2: the node is down
+        20 ms  lose    c on n2: the node is down
+        20 ms  crash   n1
+        20 ms  lose    b on n1: the node is down
+        20 ms  crash   n3
+        20 ms  lose    a#2 on n3: the node is down
+        20 ms  lose    c#2 on n3: the node is down
+        20 ms  lose    b#2 on n2: the node is down
+        20 ms  lose    b#3 on n3: the node is down
+        25 ms  restart n2
+        25 ms  restart n1
+        25 ms  restart n3
+        53 ms  commit  a#3 on n4
+        64 ms  commit  b#4 on n4
+        74 ms  commit  c#3 on n4
+        74 ms  prune   history through commit 1: 1 dropped, 2 kept
+        74 ms  prune   history through commit 2: 1 dropped, 1 kept
+        84 ms  prune   history through commit 3: 1 dropped, 0 kept
+
+    items/a
+    items/b
+    items/c
+
+    3 committed, 0 aborted, 0 refused, 0 lost.
+    Retries: 7 made, 3 committed.
+    The network dropped 0 of 928 messages.
+    Every node reached the same verdicts, and has the same rows.
+    """
+  expect_output("run --delay 1 --timeout 100 --retries 3 --rows", script, output)
 }

@@ -1,6 +1,6 @@
 // What --retries does after an abort.
 import server/scenarios
-import ./harness { buy_pen, expect_output }
+import ./harness { buy_pen, expect_output, pen_shop }
 
 test "with checks and retries, a shop sells just what's in stock" with scenarios {
   script = """
@@ -63,6 +63,50 @@ test "a retry runs afresh, so it can be refused" with scenarios {
     Every node reached the same verdicts, and has the same rows.
     """
   expect_output("run --retries 100 --rows", script, output)
+}
+
+test "a retry begins on its own node, and every node rules on it, on a bad network too"
+    with scenarios {
+  script = """
+    {pen_shop(5)}
+    at 500 run a on n2: update items/pen stock+=-1
+    at 500 run b on n3 for 60: update items/pen stock+=-1
+    """
+  output = """
+         3 ms  [n2] commit  setup on n1
+         4 ms  [n1] commit  setup on n1
+         5 ms  [n3] commit  setup on n1
+       115 ms  [n2] prune   history through commit 1: 1 dropped, 0 kept
+       116 ms  [n3] prune   history through commit 1: 1 dropped, 0 kept
+       118 ms  [n1] prune   history through commit 1: 1 dropped, 0 kept
+       502 ms  [n3] commit  a on n2
+       505 ms  [n2] commit  a on n2
+       506 ms  [n1] commit  a on n2
+       571 ms  [n2] abort   b on n3: items/pen was written first by a
+       573 ms  [n3] abort   b on n3: items/pen was written first by a
+       576 ms  [n1] abort   b on n3: items/pen was written first by a
+       611 ms  [n2] prune   history through commit 2: 1 dropped, 0 kept
+       614 ms  [n3] prune   history through commit 2: 1 dropped, 0 kept
+       621 ms  [n1] prune   history through commit 2: 1 dropped, 0 kept
+       644 ms  [n2] commit  b#2 on n3
+       647 ms  [n3] commit  b#2 on n3
+       652 ms  [n1] commit  b#2 on n3
+       721 ms  [n2] prune   history through commit 3: 1 dropped, 0 kept
+       722 ms  [n3] prune   history through commit 3: 1 dropped, 0 kept
+       724 ms  [n1] prune   history through commit 3: 1 dropped, 0 kept
+
+    items/pen stock=3
+
+    3 committed, 0 aborted, 0 refused, 0 lost.
+    Retries: 1 made, 1 committed.
+    The network dropped 68 of 324 messages.
+    Every node reached the same verdicts, and has the same rows.
+    """
+  expect_output(
+    "run --each-node --seed 7 --loss 20 --repeats 20 --retries 1 --rows",
+    script,
+    output,
+  )
 }
 
 test "a transaction counts once, by a try that committed or else by its highest-numbered one"

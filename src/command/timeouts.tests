@@ -183,6 +183,40 @@ test "a try times out while its node is down, and its late abort starts nothing"
   expect_output("run --timeout 204 --retries 2 --rows", script, output)
 }
 
+test "a refusal by a node that's behind is final, but an earlier try may still commit"
+    with scenarios {
+  script = """
+    nodes 5
+    {pen_shop(0)}
+    at 200 isolate n4 for 1000
+    at 300 run restock on n1: update items/pen stock+=5
+    at 500 isolate n3 for 1000
+    at 600 run buy on n3: {buy_pen}
+    """
+  output = """
+         4 ms  commit  setup on n1
+       120 ms  prune   history through commit 1: 1 dropped, 0 kept
+       200 ms  isolate n4
+       308 ms  commit  restock on n1
+       500 ms  isolate n3
+       800 ms  timeout buy on n3: no verdict after 200 ms
+       800 ms  refuse  buy#2 on n4: items/pen has stock=0, which fails stock>=1
+      1200 ms  rejoin  n4
+      1291 ms  prune   history through commit 2: 1 dropped, 0 kept
+      1500 ms  rejoin  n3
+      1513 ms  commit  buy on n3
+      1595 ms  prune   history through commit 3: 1 dropped, 0 kept
+
+    items/pen stock=4
+
+    3 committed, 0 aborted, 0 refused, 0 lost.
+    Retries: 1 made, 0 committed.
+    The network dropped 1413 of 3256 messages.
+    Every node reached the same verdicts, and has the same rows.
+    """
+  expect_output("run --timeout 200 --retries 3 --rows", script, output)
+}
+
 test "an order that committed before its node went silent isn't sold again" with scenarios {
   lines = """
     at 50 run buy on n3: update items/pen stock+=-1
@@ -252,16 +286,27 @@ test "the buyer of the last pen is told that the order has committed" with scena
 }
 
 test "a transaction that only checks may commit twice, and counts once" with scenarios {
-  lines = """
-    at 50 run buy on n3: check items/pen stock>=1
+  script = """
+    {pen_shop(1)}
+    at 50 run look on n3: check items/pen stock>=1
     at 52 isolate n3 for 500
     """
-  expect_sale("--delay 1 --timeout 100 --retries 5", lines, """
-    52 ms  commit  buy on n3
-    150 ms  timeout buy on n3: no verdict after 100 ms
-    151 ms  commit  buy#2 on n1
-    items/pen stock=5
+  output = """
+         1 ms  commit  setup on n1
+        13 ms  prune   history through commit 1: 1 dropped, 0 kept
+        52 ms  isolate n3
+        52 ms  commit  look on n3
+       150 ms  timeout look on n3: no verdict after 100 ms
+       151 ms  commit  look#2 on n1
+       552 ms  rejoin  n3
+       558 ms  prune   history through commit 3: 0 dropped, 0 kept
+
+    items/pen stock=1
+
     2 committed, 0 aborted, 0 refused, 0 lost.
     Retries: 1 made, 1 committed.
-    """)
+    The network dropped 2014 of 3194 messages.
+    Every node reached the same verdicts, and has the same rows.
+    """
+  expect_output("run --delay 1 --timeout 100 --retries 3 --rows", script, output)
 }

@@ -36,6 +36,40 @@ test "a transaction that never reaches the stream says why" with scenarios {
   expect_output("run", script, output)
 }
 
+test "a parent with a child stays, unique values can swap, and shorter keys print first"
+    with scenarios {
+  script = """
+    nodes 1
+    table users email:unique credit:number
+    table orders user->users
+    at 0 run setup on n1: insert users/10 email=a credit=1; insert users/9 email=b; insert users/ann
+    at 10 run close on n1 for 20: delete users/ann
+    at 20 run buy on n1: insert orders/1 user=ann
+    at 40 run close_again on n1: delete users/ann
+    at 50 run swap on n1: update users/10 email=b; update users/9 email=a
+    at 60 run top_up on n1: update users/10 credit+=9223372036854775807
+    """
+  output = """
+         0 ms  commit  setup on n1
+        20 ms  commit  buy on n1
+        30 ms  abort   close on n1: users/ann is the parent of orders/1, which buy wrote
+        40 ms  refuse  close_again on n1: users/ann is the parent of orders/1
+        50 ms  commit  swap on n1
+        60 ms  refuse  top_up on n1: a number in users/10 would overflow
+       100 ms  prune   history through commit 3: 7 dropped, 0 kept
+
+    orders/1 user=ann
+    users/9 email=a credit=0
+    users/10 email=b credit=1
+    users/ann email=null credit=0
+
+    3 committed, 1 aborted, 2 refused, 0 lost.
+    The network dropped 0 of 0 messages.
+    Every node reached the same verdicts, and has the same rows.
+    """
+  expect_output("run --rows", script, output)
+}
+
 test "a check that fails refuses its transaction for good, and says why" with scenarios {
   script = """
     nodes 1
