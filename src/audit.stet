@@ -4,7 +4,7 @@ import ./node { Ruling }
 import ./scenario { Scenario }
 import ./simulation { Ending, Outcome }
 import ./transaction { Transaction }
-import ./tries { Retries, Timeout, try_name }
+import ./tries { RetryPolicy, try_name }
 
 pub type Breach =
   | different_rulings(node: Size)
@@ -25,12 +25,7 @@ pub fn rulings_by(outcome: Outcome, id: Size) -> List<Ruling> {
   })
 }
 
-pub fn find_breach(
-  plan: Scenario,
-  outcome: Outcome,
-  retries: Retries = 0,
-  timeout: Timeout? = none,
-) -> Breach? {
+pub fn find_breach(plan: Scenario, outcome: Outcome, policy: RetryPolicy) -> Breach? {
   rulings = rulings_by(outcome, 0)
   rows = outcome.nodes[0].replica.database.store.rows
   for id in 1..outcome.nodes.size {
@@ -48,9 +43,7 @@ pub fn find_breach(
 
   for step in plan.steps {
     :run(_, request) = step.activity else continue
-    if remove_tries(edit tallies, timed_out, request, retries, timeout) is some(breach) {
-      return breach
-    }
+    if remove_tries(edit tallies, timed_out, request, policy) is some(breach) { return breach }
   }
 
   for name, _ in tallies { return :extra_try(name) }
@@ -62,11 +55,10 @@ fn remove_tries(
   edit tallies: Map<Text, Tally>,
   timed_out: Set<Text>,
   request: Transaction,
-  retries: Retries,
-  timeout: Timeout?,
+  policy: RetryPolicy,
 ) -> Breach? {
   var commits = 0
-  for number in 1..=retries + 1 {
+  for number in 1..=policy.retries + 1 {
     name = try_name(request.name, number)
     tally = tallies.swap_remove(name)
       else return if number == 1 { :wrong_ending_count(name, 0) } else { :missing_retry(name) }
@@ -77,7 +69,7 @@ fn remove_tries(
       :committed => not timed_out.has(name)
       :aborted => false
       :refused => true
-      :lost => timeout is none
+      :lost => policy.timeout is none
     }
 
     if is_last { break }

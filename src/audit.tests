@@ -1,12 +1,13 @@
 import ./network { Settings }
 import ./node { Node }
 import ./simulation { Record }
+import ./tries { Retries, one_try, without_timeout }
 
 fn breach_after(tamper: fn(edit Outcome)) -> Breach? {
   plan = scenario.parse("table t\nat 0 run a on n1: insert t/1")
-  var outcome = simulation.run(plan, Settings {})
+  var outcome = simulation.run(plan, Settings {}, one_try)
   tamper(edit outcome)
-  find_breach(plan, outcome)
+  find_breach(plan, outcome, one_try)
 }
 
 test "an honest run passes" {
@@ -49,9 +50,9 @@ fn retried_breach_after(retries: Retries, tamper: fn(edit Outcome)) -> Breach? {
     at 1 run f on n1 for 500: update t/1
     at 100 crash n1
     """)
-  var outcome = simulation.run(plan, Settings {}, 2)
+  var outcome = simulation.run(plan, Settings {}, without_timeout(2))
   tamper(edit outcome)
-  find_breach(plan, outcome, retries)
+  find_breach(plan, outcome, without_timeout(retries))
 }
 
 test "a try after the last is caught, however the last one ended" {
@@ -84,9 +85,10 @@ fn timed_out_breach_after(statement: Str, tamper: fn(edit Outcome)) -> Breach? {
     at 50 run a on n3: {statement}
     at 52 isolate n3 for 500
     """)
-  var outcome = simulation.run(plan, Settings { max_delay: 1 }, 2, 100)
+  var outcome =
+    simulation.run(plan, Settings { max_delay: 1 }, RetryPolicy { retries: 2, timeout: 100 })
   tamper(edit outcome)
-  find_breach(plan, outcome, 2, 100)
+  find_breach(plan, outcome, RetryPolicy { retries: 2, timeout: 100 })
 }
 
 fn forget(edit outcome: Outcome, name: Str) {
@@ -123,12 +125,13 @@ test "a transaction that takes effect twice is caught" {
 
 test "a loss with tries left is followed by another just if there's a timeout" {
   plan = scenario.parse("table t\nat 0 crash n1 for 50\nat 10 run a on n1: insert t/1")
-  stopped = simulation.run(plan, Settings {}, 1)
-  expect find_breach(plan, stopped, 1) is none
-  expect find_breach(plan, stopped, 0, 100) is none
-  expect find_breach(plan, stopped, 1, 100) == :missing_retry("a#2")
+  stopped = simulation.run(plan, Settings {}, without_timeout(1))
+  expect find_breach(plan, stopped, without_timeout(1)) is none
+  expect find_breach(plan, stopped, RetryPolicy { retries: 0, timeout: 100 }) is none
+  expect find_breach(plan, stopped, RetryPolicy { retries: 1, timeout: 100 })
+    == :missing_retry("a#2")
 
-  moved = simulation.run(plan, Settings {}, 1, 100)
-  expect find_breach(plan, moved, 1, 100) is none
-  expect find_breach(plan, moved, 1) == :extra_try("a#2")
+  moved = simulation.run(plan, Settings {}, RetryPolicy { retries: 1, timeout: 100 })
+  expect find_breach(plan, moved, RetryPolicy { retries: 1, timeout: 100 }) is none
+  expect find_breach(plan, moved, without_timeout(1)) == :extra_try("a#2")
 }

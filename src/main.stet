@@ -7,7 +7,7 @@ import ./network { Settings }
 import ./report
 import ./scenario { InvalidLine }
 import ./simulation
-import ./tries { Retries, Timeout }
+import ./tries { Retries, RetryPolicy, Timeout }
 import ./workload { Shape }
 
 // Simulates database nodes that all accept writes, and prints each transaction's verdict.
@@ -49,11 +49,10 @@ fn play(script: Str, options: Run) {
     repeats: options.repeats,
   }
 
-  outcome = simulation.run(plan, settings, options.retries, options.timeout)
+  policy = RetryPolicy { retries: options.retries, timeout: options.timeout }
+  outcome = simulation.run(plan, settings, policy)
   print_lines(report.timeline(plan, outcome, options.each_node))
-  if audit.find_breach(plan, outcome, options.retries, options.timeout) is some(breach) {
-    fail breach
-  }
+  if audit.find_breach(plan, outcome, policy) is some(breach) { fail breach }
 
   if options.rows {
     Console.print("")
@@ -61,7 +60,7 @@ fn play(script: Str, options: Run) {
   }
 
   Console.print("")
-  print_lines(report.summary(outcome, options.retries))
+  print_lines(report.summary(outcome, policy))
 }
 
 fn read_script(file: cli.File?) -> Text {

@@ -1,6 +1,7 @@
 // The command as a whole. The tests of each of its subjects are in command/.
 import server/scenarios
 import ./command/harness { expect_excerpt, expect_output, output_of, shop, shop_output }
+import ./tries { one_try }
 
 test "the example prints what examples/shop.out shows" with scenarios {
   expect output_of("run shop.txt --rows") == shop_output
@@ -23,7 +24,7 @@ test "a damaged scenario is refused, or else passes its audit" (position: u16, b
   at = Int(position) % bytes.size
   if byte is some(new) { bytes[at] = new } else { bytes.truncate(at) }
   plan = scenario.parse(bytes.utf8_lossy()) catch _ { return }
-  expect audit.find_breach(plan, simulation.run(plan, Settings {})) is none
+  expect audit.find_breach(plan, simulation.run(plan, Settings {}, one_try), one_try) is none
 }
 
 test "generate prints its tables, its faults and then its transactions" with scenarios {

@@ -10,7 +10,7 @@ import ./rows { Cell, Row, RowId }
 import ./scenario { Scenario }
 import ./simulation { Outcome, Record }
 import ./transaction { Condition, Statement }
-import ./tries { Retries, Timeout }
+import ./tries { Retries, RetryPolicy, Timeout, one_try, without_timeout }
 import ./workload { Shape }
 
 type State = Map<RowId, Row>
@@ -347,14 +347,9 @@ fn endings_of(outcome: Outcome) -> Map<Text, List<Ending>> {
   endings
 }
 
-fn expect_model_agrees(
-  plan: Scenario,
-  outcome: Outcome,
-  retries: Retries = 0,
-  timeout: Timeout? = none,
-) {
-  var timetable = timetable_of(plan, timeout)
-  timetable.add_retries(plan, outcome, retries)
+fn expect_model_agrees(plan: Scenario, outcome: Outcome, policy: RetryPolicy) {
+  var timetable = timetable_of(plan, policy.timeout)
+  timetable.add_retries(plan, outcome, policy.retries)
   expect_right_timeouts(timetable, outcome)
   (commits, states) = expect_right_verdicts(timetable, outcome)
   endings = endings_of(outcome)
@@ -383,16 +378,11 @@ fn expect_model_agrees(
   }
 }
 
-fn expect_correct_run(
-  script: Str,
-  settings: Settings,
-  retries: Retries = 0,
-  timeout: Timeout? = none,
-) {
+fn expect_correct_run(script: Str, settings: Settings, policy: RetryPolicy) {
   plan = scenario.parse(script)
-  outcome = simulation.run(plan, settings, retries, timeout)
-  expect audit.find_breach(plan, outcome, retries, timeout) is none
-  expect_model_agrees(plan, outcome, retries, timeout)
+  outcome = simulation.run(plan, settings, policy)
+  expect audit.find_breach(plan, outcome, policy) is none
+  expect_model_agrees(plan, outcome, policy)
 }
 
 type Nodes = u32 where 1 <= it <= 5
@@ -413,7 +403,7 @@ test "generated workloads match the model" (seed: Int, nodes: Nodes, weather: We
     Shape { seed, nodes, transactions: 60, faults: 2 },
     line => script.add("{line}\n"),
   )
-  expect_correct_run(script, weather.settings(seed))
+  expect_correct_run(script, weather.settings(seed), one_try)
 }
 
 // With four rows that refer to each other, rows come back after a delete, unique values change
@@ -459,7 +449,7 @@ fn crowded_statements(edit rng: random.Rng) -> Text {
 test "a crowded table matches the model" (seed: Int, nodes: Nodes, weather: Weather) {
   var rng = random.new(seed), script = "nodes {nodes}\ntable t code:unique boss->t n:number\n"
   script.add(random_lines(edit rng, nodes, weather, crowded_statements))
-  expect_correct_run(script, weather.settings(seed))
+  expect_correct_run(script, weather.settings(seed), one_try)
 }
 
 // A few items are sold, restocked, withdrawn and brought back. Most transactions check one item,
@@ -483,7 +473,7 @@ test "checks match the model" (seed: Int, nodes: Nodes, weather: Weather) {
   var rng = random.new(seed)
   var script = "nodes {nodes}\ntable items stock:number code:unique\ntable orders\n"
   script.add(random_lines(edit rng, nodes, weather, checking_statements))
-  expect_correct_run(script, weather.settings(seed))
+  expect_correct_run(script, weather.settings(seed), one_try)
 }
 
 type FewRetries = Int where 1 <= it <= 3
@@ -493,7 +483,7 @@ test "retries match the model" (seed: Int, nodes: Nodes, weather: Weather, retri
   var script = "nodes {nodes}\ntable items stock:number code:unique\ntable orders\n"
   script.add("table t code:unique boss->t n:number\n")
   script.add(random_lines(edit rng, nodes, weather, mixed_statements))
-  expect_correct_run(script, weather.settings(seed), retries)
+  expect_correct_run(script, weather.settings(seed), without_timeout(retries))
 }
 
 fn mixed_statements(edit rng: random.Rng) -> Text {
@@ -512,7 +502,7 @@ test "a retry takes effect at most once, whenever its node crashes" {
     at 20 run a on n1: update t/1 n+=10
     at {each(20..=38)} crash n{nodes} for {each(0, 50)}
     """
-  expect_correct_run(script, Weather.calm.settings(1), 2)
+  expect_correct_run(script, Weather.calm.settings(1), without_timeout(2))
 }
 
 // Nothing in these statements would stop one from taking effect twice.
@@ -537,7 +527,7 @@ test "timeouts match the model" (seed: Int, nodes: Nodes, weather: Weather) {
 
   script.add(random_lines(edit rng, nodes, weather, repeatable_or_checking_statements))
   timeout = rng.between(1, 10 * weather.max_delay)
-  expect_correct_run(script, weather.settings(seed), rng.below(4), timeout)
+  expect_correct_run(script, weather.settings(seed), RetryPolicy { retries: rng.below(4), timeout })
 }
 
 fn repeatable_or_checking_statements(edit rng: random.Rng) -> Text {
@@ -562,7 +552,8 @@ test "no transaction stops at a crashed node while it has tries left" (seed: Int
     })
   }
 
-  expect_correct_run(script, Weather.calm.settings(seed), rng.below(7), rng.between(1, 12))
+  policy = RetryPolicy { retries: rng.below(7), timeout: rng.between(1, 12) }
+  expect_correct_run(script, Weather.calm.settings(seed), policy)
 }
 
 // A node goes silent at each millisecond from before the first try is submitted until after its
@@ -574,7 +565,8 @@ test "a transaction takes effect at most once, whenever a node goes silent" {
     at 20 run a on n3 for 4: update t/1 n+=1
     at {each(23..=31)} {each("crash", "isolate")} {each("n1", "n3")} for {each(2, 6, 50)}
     """
-  expect_correct_run(script, Weather.calm.settings(1), 3, each(1, 5))
+  policy = RetryPolicy { retries: 3, timeout: each(1, 5) }
+  expect_correct_run(script, Weather.calm.settings(1), policy)
 }
 
 test "tries that time out together go by when they were submitted, and not by when they began" {
@@ -586,9 +578,10 @@ test "tries that time out together go by when they were submitted, and not by wh
     at 15 run b on n1 for 5: insert t/2
     at 0 run c on n1 for 5: insert t/3
     """
-  expect_correct_run(script, Weather.calm.settings(1), 2, 10)
+  policy = RetryPolicy { retries: 2, timeout: 10 }
+  expect_correct_run(script, Weather.calm.settings(1), policy)
 
-  outcome = simulation.run(scenario.parse(script), Weather.calm.settings(1), 2, 10)
+  outcome = simulation.run(scenario.parse(script), Weather.calm.settings(1), policy)
   expect outcome.records.filter(record => record.time == 30).map(record => record.event)
     == [:timed_out(1, "a", 10), :timed_out(0, "b", 10), :timed_out(1, "c#2", 10)]
 }
@@ -601,6 +594,7 @@ test "a crash loses just what it overlaps, even when they share a millisecond" {
   expect_correct_run(
     "nodes {nodes}\ntable t\n{lines.join("\n")}\nat 12 run b on n1: insert t/1",
     Weather.calm.settings(1),
+    one_try,
   )
 }
 
@@ -619,7 +613,7 @@ test "a change of leader in the middle of a vote matches the model" {
     at 100 run a on n1: insert t/1 code=x
     at {switch} {each("crash", "isolate")} {silent} for 400
     """
-  expect_correct_run(script, Weather.calm.settings(each(1..=3)))
+  expect_correct_run(script, Weather.calm.settings(each(1..=3)), one_try)
 }
 
 // The running nodes that this one can reach at this instant, if it's running itself.
@@ -675,9 +669,9 @@ test "long faults cost little and make no verdict late" (
   }
 
   plan = scenario.parse(script)
-  outcome = simulation.run(plan, weather.settings(seed))
-  expect audit.find_breach(plan, outcome) is none
-  expect_model_agrees(plan, outcome)
+  outcome = simulation.run(plan, weather.settings(seed), one_try)
+  expect audit.find_breach(plan, outcome, one_try) is none
+  expect_model_agrees(plan, outcome, one_try)
   for at in 0..=eras {
     expect_settled(timetable_of(plan), outcome, at * era + 2500 * weather.max_delay)
   }

@@ -6,7 +6,7 @@ import ./scenario { Scenario, node_name }
 import ./schema { Schema }
 import ./simulation { Ending, Event, Outcome }
 import ./transaction { Condition, Refusal }
-import ./tries { Retries, transaction_of, try_number }
+import ./tries { RetryPolicy, transaction_of, try_number }
 
 data EndedTry { number: Int, ending: Ending }
 
@@ -110,7 +110,7 @@ fn counts_over(a: EndedTry, b: EndedTry) -> Bool {
   (a.ending is :committed, a.number) > (b.ending is :committed, b.number)
 }
 
-pub fn summary(outcome: Outcome, retries: Retries) -> List<Text> {
+pub fn summary(outcome: Outcome, policy: RetryPolicy) -> List<Text> {
   var counted = Map<Text, EndedTry>(), retried = 0, committed_retries = 0
   for record in outcome.records {
     (name, ending) = record.event.ending() else continue
@@ -129,7 +129,7 @@ pub fn summary(outcome: Outcome, retries: Retries) -> List<Text> {
   })
 
   var lines: List<Text> = ["{totals.join(", ")}."]
-  if retries > 0 {
+  if policy.retries > 0 {
     lines.push("Retries: {retried} made, {committed_retries} committed.")
   }
 

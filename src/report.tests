@@ -1,5 +1,6 @@
 import ./network { Settings }
 import ./simulation { Record }
+import ./tries { without_timeout }
 
 fn ending_of(name: Str, ending: Ending) -> Record {
   event: Event = match ending {
@@ -23,8 +24,8 @@ test "a transaction counts by a commit, or else by its highest try, whichever en
     (Ending.aborted, Ending.refused, "0 committed, 0 aborted, 1 refused, 0 lost."),
     (Ending.aborted, Ending.lost, "0 committed, 0 aborted, 0 refused, 1 lost."),
   )
-  var outcome = simulation.run(scenario.parse(""), Settings {})
+  var outcome = simulation.run(scenario.parse(""), Settings {}, without_timeout(9))
   outcome.records = [ending_of("buy#9", ninth), ending_of("buy#10", tenth)]
   if each(true, false) { outcome.records.reverse() }
-  expect summary(outcome, 9)[0] == totals
+  expect summary(outcome, without_timeout(9))[0] == totals
 }

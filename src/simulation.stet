@@ -3,7 +3,7 @@ import ./network { Network, Settings }
 import ./node { Message, Node, Ruling }
 import ./scenario { Activity, Scenario, Step }
 import ./transaction { Refusal, Transaction }
-import ./tries { Retries, Timeout, try_name }
+import ./tries { RetryPolicy, Timeout, try_name }
 
 // How long nodes that a fault has left stuck go on resending and campaigning.
 const ticks_per_fault = 1000
@@ -56,8 +56,7 @@ fn is_sooner(a: Scheduled, b: Scheduled) -> Bool {
 
 type Cluster {
   steps: [Step],
-  retries: Retries,
-  timeout: Timeout?,
+  policy: RetryPolicy,
   retriable: Map<Text, Attempt> = Map(),  // The tries whose transactions have another left.
   awaited: Set<Text> = Set(),             // The submitted tries that can still time out.
   nodes: List<Node>,
@@ -71,16 +70,10 @@ type Cluster {
   records: List<Record> = [],
 }
 
-pub fn run(
-  plan: Scenario,
-  settings: Settings,
-  retries: Retries = 0,
-  timeout: Timeout? = none,
-) -> Outcome uses nothing {
+pub fn run(plan: Scenario, settings: Settings, policy: RetryPolicy) -> Outcome uses nothing {
   var cluster = Cluster {
     steps: plan.steps,
-    retries,
-    timeout,
+    policy,
     nodes: List.filled_by(plan.nodes, id => Node.new(id, plan.nodes)),
     outages: List.filled(plan.nodes, 0),
     network: Network.new(settings),
@@ -165,7 +158,7 @@ fn Cluster.begin(edit self, id: Size, request: Transaction) {
 
 fn Cluster.submit(edit self, id: Size, name: Str) {
   if not @nodes[id].submit(name) { return }
-  if @timeout is some(limit) {
+  if @policy.timeout is some(limit) {
     @awaited.add(name)
     @schedule(@now + limit, :time_out(id, name, limit))
   }
@@ -183,11 +176,11 @@ fn Cluster.time_out(edit self, id: Size, name: Str, waited: Timeout) {
 
 // Follows a try that timed out or was lost with one on the next node. Only runs with a timeout do.
 fn Cluster.move_on(edit self, from: Size, name: Str) {
-  if @timeout is not none { @retry((from + 1) % @nodes.size, name) }
+  if @policy.timeout is not none { @retry((from + 1) % @nodes.size, name) }
 }
 
 fn Cluster.allow_retry(edit self, name: Str, attempt: Attempt) {
-  if attempt.number <= @retries { @retriable[name] = attempt }
+  if attempt.number <= @policy.retries { @retriable[name] = attempt }
 }
 
 // Begins the try after `previous` on this node, unless none is left or it has begun already.

@@ -1,5 +1,7 @@
+import ./tries { Retries, without_timeout }
+
 fn play(script: Str, settings: Settings = Settings {}, retries: Retries = 0) -> Outcome {
-  run(scenario.parse("table users email:unique\n{script}"), settings, retries)
+  run(scenario.parse("table users email:unique\n{script}"), settings, without_timeout(retries))
 }
 
 // The time, the name and whether it committed, for each of a node's verdicts.

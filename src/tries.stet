@@ -3,6 +3,10 @@
 pub type Retries = Int where 0 <= it <= 100
 pub type Timeout = Int where 1 <= it <= 4_294_967_295  // In milliseconds.
 
+// How many more tries a transaction may have after its first, and how long each waits for a
+// verdict.
+pub data RetryPolicy { retries: Retries, timeout: Timeout? }
+
 // Tries count from 1. A scenario can't put a # in a name, so no two tries share one.
 pub fn try_name(transaction: Str, number: Int) -> Text {
   if number == 1 { transaction } else { "{transaction}#{number}" }
