@@ -1,0 +1,165 @@
+// Compares a run with the model, which keeps every committed state and never prunes. From the run
+// it takes only the agreed order, when each node reached each verdict, how many of those that came
+// with an abort a retry saw, and the order of one crash's losses. It works out the rest from the
+// scenario.
+import ../audit
+import ../network { Settings }
+import ../node { Ruling }
+import ../scenario { Scenario }
+import ../simulation { Outcome, Record }
+import ../tries { RetryPolicy }
+import ./effects {
+  Effect, State, after, effect_of, has_taken_effect, in_conflict, is_consistent, overwritten_check,
+  rows_conflict,
+}
+import ./timetable { Instant, Timetable, timetable_of }
+
+pub fn expect_correct_run(script: Str, settings: Settings, policy: RetryPolicy) {
+  plan = scenario.parse(script)
+  outcome = simulation.run(plan, settings, policy)
+  expect audit.find_breach(plan, outcome, policy) is none
+  expect_model_agrees(plan, outcome, policy)
+}
+
+pub fn expect_model_agrees(plan: Scenario, outcome: Outcome, policy: RetryPolicy) {
+  var timetable = timetable_of(plan, policy.timeout)
+  timetable.add_retries(plan, outcome, policy.retries)
+  expect_right_timeouts(timetable, outcome)
+  (commits, states) = expect_right_verdicts(timetable, outcome)
+  endings = endings_of(outcome)
+  expect endings.size == timetable.requests.size
+  for name, request in timetable.requests {
+    expect timetable.snapshots(request, outcome).any(snapshot => {
+      endings.get(name) == [expected_ending(timetable, name, states[snapshot], commits[..snapshot])]
+    })
+  }
+
+  for record in outcome.records {
+    :refused(_, name, snapshot, refusal) = record.event else continue
+    request = timetable.requests[name]
+    expect timetable.snapshots(request, outcome).has(snapshot)
+    if has_taken_effect(name, commits[..snapshot]) {
+      expect refusal == :already_committed(name.cut('#').0)
+    } else {
+      expect effect_of(name, request.statements, states[snapshot]) is none
+      expect refusal is not :already_committed(_)
+    }
+  }
+
+  for node in outcome.nodes {
+    expect node.replica.database.store.rows == states[states.size - 1]
+    expect node.replica.certifier.history.is_empty()
+  }
+}
+
+// Just the tries with late verdicts time out, each on the dot, in the order of their submissions.
+fn expect_right_timeouts(timetable: Timetable, outcome: Outcome) {
+  var expected = List<(Instant, Record)>()
+  for record in outcome.records {
+    limit = timetable.timeout else break
+    :ruled(judge, :certified(name, _, _, _)) = record.event else continue
+    request = timetable.requests[name]
+    if judge != request.node or not timetable.is_late(name, record.time) { continue }
+
+    submitted = request.span.end
+    expected.push(
+      (submitted, Record { time: submitted.0 + limit, event: :timed_out(judge, name, limit) })
+    )
+  }
+
+  expect outcome.records.filter(record => record.event is :timed_out(_, _, _))
+    == expected.sorted_by(entry => entry.0).map(entry => entry.1)
+}
+
+// Checks each verdict, and returns the commits and the state after each.
+fn expect_right_verdicts(timetable: Timetable, outcome: Outcome) -> (List<Effect>, List<State>) {
+  var states: List<State> = [Map()]
+  var commits = List<Effect>()
+  for record in outcome.records {
+    :ruled(judge, :certified(name, origin, snapshot, verdict)) = record.event else continue
+    request = timetable.requests[name]
+    instant = timetable.instant_of(name, record)
+    expect record.time == instant.0
+    expect timetable.could_have_majority(request, instant)
+    expect not timetable.is_down(judge, instant, instant)
+    if judge != 0 { continue }
+
+    expect origin == request.node and timetable.snapshots(request, outcome).has(snapshot)
+    effect =
+      effect_of(name, request.statements, states[snapshot]) else panic("it should've been refused")
+    concurrent = commits[snapshot..]
+    expect (verdict is :conflict(_)) == concurrent.any(other => in_conflict(effect, other))
+    if verdict is :conflict(conflict) {
+      expect concurrent.any(other => {
+        other.name == conflict.winner.name
+          and rows_conflict(effect, conflict.row, other, conflict.winner.row)
+      })
+    } else if overwritten_check(effect, concurrent) is some(reason) {
+      expect verdict is :stale_check(winner) and (winner.row, winner.name) == reason
+    } else {
+      expect verdict is :commit
+      states.push(after(states[commits.size], effect))
+
+      // No other try of it has taken effect.
+      expect not has_taken_effect(name, commits)
+
+      // Run by itself at its place in the order, it passes its checks and leaves the same rows.
+      expect effect_of(name, request.statements, states[commits.size])?.view == states.last()
+      commits.push(effect)
+      expect is_consistent(states[commits.size])
+    }
+  }
+
+  (commits, states)
+}
+
+type Ending = lost(node: Size, time: Int) | refused(node: Size, time: Int) | certified
+
+fn expected_ending(timetable: Timetable, name: Str, seen: State, commits: [Effect]) -> Ending {
+  request = timetable.requests[name]
+  start = request.span.start
+  if timetable.is_down(request.node, start, start) { return :lost(request.node, start.0) }
+  if effect_of(name, request.statements, seen) is none or has_taken_effect(name, commits) {
+    return :refused(request.node, start.0)
+  }
+
+  if timetable.interruption(request) is some(crash) { return :lost(request.node, crash.0) }
+  :certified
+}
+
+fn endings_of(outcome: Outcome) -> Map<Text, List<Ending>> {
+  var endings = Map<Text, List<Ending>>()
+  for record in outcome.records {
+    match record.event {
+      :lost(node, name) => endings.get_or_insert(name, []).push(:lost(node, record.time))
+      :refused(node, name, _, _) =>
+        endings.get_or_insert(name, []).push(:refused(node, record.time))
+      :ruled(0, :certified(name, _, _, _)) => endings.get_or_insert(name, []).push(:certified)
+      else => {}
+    }
+  }
+
+  endings
+}
+
+// Nodes that can reach each other have the same verdicts and prunings, and if they're a majority,
+// none of them is still waiting for a verdict.
+pub fn expect_settled(timetable: Timetable, outcome: Outcome, time: Int) {
+  for node in 0..timetable.nodes {
+    group = timetable.in_reach(node, (time, -1))
+    reached = rulings_before(outcome, node, time)
+    for other in group { expect rulings_before(outcome, other, time) == reached }
+    if group.size * 2 <= timetable.nodes { continue }
+    for ruling in audit.rulings_by(outcome, node)[reached.size..] {
+      :certified(name, origin, _, _) = ruling else continue
+      expect origin != node or timetable.requests[name].span.end.0 >= time
+    }
+  }
+}
+
+fn rulings_before(outcome: Outcome, node: Size, time: Int) -> List<Ruling> {
+  outcome.records.filter_map(record => match record.event {
+    :ruled(judge, ruling) if judge == node and record.time < time => some(ruling)
+    else => none
+  })
+}
