@@ -1,47 +1,31 @@
 // Replays whole runs on a plain model of the spec. The model and the makers of scenarios are in
 // model/.
 import random
-import ./audit
-import ./model/expectations { expect_correct_run, expect_model_agrees, expect_settled }
-import ./model/scripts {
-  Nodes, Weather, checking_statements, crowded_statements, mixed_statements, random_lines,
-  repeatable_or_checking_statements, repeatable_statements,
-}
-import ./model/timetable { timetable_of }
-import ./scenario
-import ./simulation
+import ./model/expectations { checked_run, expect_correct_run, expect_settled }
+import ./model/scripts { Nodes, Weather, era, eras, long_faults }
 import ./tries { RetryPolicy, one_try, without_timeout }
-import ./workload { Shape }
+
+type FewRetries = Int where 1 <= it <= 3
 
 test "generated workloads match the model" (seed: Int, nodes: Nodes, weather: Weather) {
-  var script = ""
-  workload.generate(
-    Shape { seed, nodes, transactions: 60, faults: 2 },
-    line => script.add("{line}\n"),
-  )
-  expect_correct_run(script, weather.settings(seed), one_try)
+  expect_correct_run(scripts.generated_script(seed, nodes), weather.settings(seed), one_try)
 }
 
 test "a crowded table matches the model" (seed: Int, nodes: Nodes, weather: Weather) {
-  var rng = random.new(seed), script = "nodes {nodes}\ntable t code:unique boss->t n:number\n"
-  script.add(random_lines(edit rng, nodes, weather, crowded_statements))
+  var rng = random.new(seed)
+  script = scripts.busy_script(edit rng, nodes, weather, [:crowded])
   expect_correct_run(script, weather.settings(seed), one_try)
 }
 
 test "checks match the model" (seed: Int, nodes: Nodes, weather: Weather) {
   var rng = random.new(seed)
-  var script = "nodes {nodes}\ntable items stock:number code:unique\ntable orders\n"
-  script.add(random_lines(edit rng, nodes, weather, checking_statements))
+  script = scripts.busy_script(edit rng, nodes, weather, [:checking])
   expect_correct_run(script, weather.settings(seed), one_try)
 }
 
-type FewRetries = Int where 1 <= it <= 3
-
 test "retries match the model" (seed: Int, nodes: Nodes, weather: Weather, retries: FewRetries) {
   var rng = random.new(seed)
-  var script = "nodes {nodes}\ntable items stock:number code:unique\ntable orders\n"
-  script.add("table t code:unique boss->t n:number\n")
-  script.add(random_lines(edit rng, nodes, weather, mixed_statements))
+  script = scripts.busy_script(edit rng, nodes, weather, [:checking, :crowded])
   expect_correct_run(script, weather.settings(seed), without_timeout(retries))
 }
 
@@ -64,35 +48,14 @@ test "a retry takes effect at most once, whenever its node crashes" {
 test "timeouts match the model" (seed: Int, nodes: Nodes, weather: Weather) {
   set_time_limit(120s)
   var rng = random.new(seed)
-  var script = "nodes {nodes}\ntable items stock:number code:unique\ntable orders\n"
-  script.add("table counters n:number\n")
-  for key in 0..5 {
-    script.add("at 0 run setup{key} on n1: insert counters/{key}\n")
-  }
-
-  script.add(random_lines(edit rng, nodes, weather, repeatable_or_checking_statements))
-  timeout = rng.between(1, 10 * weather.max_delay)
-  expect_correct_run(script, weather.settings(seed), RetryPolicy { retries: rng.below(4), timeout })
+  script = scripts.busy_script(edit rng, nodes, weather, [:checking, :repeatable])
+  policy = RetryPolicy { retries: rng.below(4), timeout: rng.between(1, 10 * weather.max_delay) }
+  expect_correct_run(script, weather.settings(seed), policy)
 }
 
-// Crashes of several nodes overlap each other and the tries, and many lines share a millisecond.
 test "no transaction stops at a crashed node while it has tries left" (seed: Int, nodes: Nodes) {
-  var rng = random.new(seed), script = "nodes {nodes}\ntable counters n:number\ntable orders\n"
-  for key in 0..5 {
-    script.add("at 0 run setup{key} on n1: insert counters/{key}\n")
-  }
-
-  for number in 0..40 {
-    (start, length) = (20 + 2 * rng.below(30), 2 * rng.below(6))
-    victims = List.filled_by(rng.between(1, 3), _ => "n{rng.between(1, nodes)}")
-    script.add(match rng.below(10) {
-      0 => "at {start} isolate {victims.join(" ")} for {length}\n"
-      1..=2 => "at {start} crash {victims.join(" ")} for {length}\n"
-      else =>
-        "at {start} run t{number} on {victims[0]} for {length}: {repeatable_statements(edit rng)}\n"
-    })
-  }
-
+  var rng = random.new(seed)
+  script = scripts.crashing_script(edit rng, nodes)
   policy = RetryPolicy { retries: rng.below(7), timeout: rng.between(1, 12) }
   expect_correct_run(script, Weather.calm.settings(seed), policy)
 }
@@ -120,10 +83,8 @@ test "tries that time out together go by when they were submitted, and not by wh
     at 0 run c on n1 for 5: insert t/3
     """
   policy = RetryPolicy { retries: 2, timeout: 10 }
-  expect_correct_run(script, Weather.calm.settings(1), policy)
-
-  outcome = simulation.run(scenario.parse(script), Weather.calm.settings(1), policy)
-  expect outcome.records.filter(record => record.time == 30).map(record => record.event)
+  run = checked_run(script, Weather.calm.settings(1), policy)
+  expect run.outcome.records.filter(record => record.time == 30).map(record => record.event)
     == [:timed_out(1, "a", 10), :timed_out(0, "b", 10), :timed_out(1, "c#2", 10)]
 }
 
@@ -157,35 +118,17 @@ test "a change of leader in the middle of a vote matches the model" {
   expect_correct_run(script, Weather.calm.settings(each(1..=3)), one_try)
 }
 
-// Lines start and end on a few of the times that a scenario can name, which are days apart.
 test "long faults cost little and make no verdict late" (
   seed: Int,
   nodes: Nodes,
   weather: Weather,
 ) {
-  (eras, era) = (6, 700_000_000)
-  var rng = random.new(seed), script = "nodes {nodes}\ntable t\n"
-  for number in 0..12 {
-    start = rng.below(eras) * era + rng.below(5)
-    script.add("at {start} run t{number} on n{rng.between(1, nodes)}: insert t/{number}\n")
-  }
-
-  faults = 3
-  for _ in 0..faults {
-    (start, kind) = (rng.below(eras), if rng.chance(0.5) { "crash" } else { "isolate" })
-    victims = "n{rng.between(1, nodes)} n{rng.between(1, nodes)}"
-    length = rng.between(1, eras - start) * era
-    script.add("at {start * era + rng.below(5)} {kind} {victims} for {length}\n")
-  }
-
-  plan = scenario.parse(script)
-  outcome = simulation.run(plan, weather.settings(seed), one_try)
-  expect audit.find_breach(plan, outcome, one_try) is none
-  expect_model_agrees(plan, outcome, one_try)
+  var rng = random.new(seed)
+  run = checked_run(scripts.long_fault_script(edit rng, nodes), weather.settings(seed), one_try)
   for at in 0..=eras {
-    expect_settled(timetable_of(plan), outcome, at * era + 2500 * weather.max_delay)
+    expect_settled(run.timetable, run.outcome, at * era + 2500 * weather.max_delay)
   }
 
   // An era has room for at least 35 million rounds of messages.
-  expect outcome.network.sent < faults * 3000 * nodes * nodes
+  expect run.outcome.network.sent < long_faults * 3000 * nodes * nodes
 }

@@ -5,7 +5,7 @@
 import ../audit
 import ../network { Settings }
 import ../node { Ruling }
-import ../scenario { Scenario }
+import ../scenario
 import ../simulation { Outcome, Record }
 import ../tries { RetryPolicy }
 import ./effects {
@@ -14,16 +14,25 @@ import ./effects {
 }
 import ./timetable { Instant, Timetable, timetable_of }
 
-pub fn expect_correct_run(script: Str, settings: Settings, policy: RetryPolicy) {
+pub data CheckedRun { timetable: Timetable, outcome: Outcome }
+
+// Plays a scenario, whose run has to pass the audit and agree with the model.
+pub fn checked_run(script: Str, settings: Settings, policy: RetryPolicy) -> CheckedRun {
   plan = scenario.parse(script)
   outcome = simulation.run(plan, settings, policy)
   expect audit.find_breach(plan, outcome, policy) is none
-  expect_model_agrees(plan, outcome, policy)
-}
 
-pub fn expect_model_agrees(plan: Scenario, outcome: Outcome, policy: RetryPolicy) {
   var timetable = timetable_of(plan, policy.timeout)
   timetable.add_retries(plan, outcome, policy.retries)
+  expect_model_agrees(timetable, outcome)
+  CheckedRun { timetable, outcome }
+}
+
+pub fn expect_correct_run(script: Str, settings: Settings, policy: RetryPolicy) {
+  _ = checked_run(script, settings, policy)
+}
+
+fn expect_model_agrees(timetable: Timetable, outcome: Outcome) {
   expect_right_timeouts(timetable, outcome)
   (commits, states) = expect_right_verdicts(timetable, outcome)
   endings = endings_of(outcome)
