@@ -12,7 +12,7 @@ import ./effects {
   Effect, State, after, effect_of, has_taken_effect, in_conflict, is_consistent, overwritten_check,
   rows_conflict,
 }
-import ./timetable { Instant, Timetable, timetable_of }
+import ./timetable { Instant, Timetable, first_turn, timetable_of }
 
 pub data CheckedRun { timetable: Timetable, outcome: Outcome }
 
@@ -22,8 +22,7 @@ pub fn checked_run(script: Str, settings: Settings, policy: RetryPolicy) -> Chec
   outcome = simulation.run(plan, settings, policy)
   expect audit.find_breach(plan, outcome, policy) is none
 
-  var timetable = timetable_of(plan, policy.timeout)
-  timetable.add_retries(plan, outcome, policy.retries)
+  timetable = timetable_of(plan, policy, outcome)
   expect_model_agrees(timetable, outcome)
   CheckedRun { timetable, outcome }
 }
@@ -35,11 +34,11 @@ pub fn expect_correct_run(script: Str, settings: Settings, policy: RetryPolicy) 
 fn expect_model_agrees(timetable: Timetable, outcome: Outcome) {
   expect_right_timeouts(timetable, outcome)
   (commits, states) = expect_right_verdicts(timetable, outcome)
-  endings = endings_of(outcome)
-  expect endings.size == timetable.requests.size
+  fates = fates_of(outcome)
+  expect fates.size == timetable.requests.size
   for name, request in timetable.requests {
     expect timetable.snapshots(request, outcome).any(snapshot => {
-      endings.get(name) == [expected_ending(timetable, name, states[snapshot], commits[..snapshot])]
+      fates.get(name) == [expected_fate(timetable, name, states[snapshot], commits[..snapshot])]
     })
   }
 
@@ -65,14 +64,14 @@ fn expect_model_agrees(timetable: Timetable, outcome: Outcome) {
 fn expect_right_timeouts(timetable: Timetable, outcome: Outcome) {
   var expected = List<(Instant, Record)>()
   for record in outcome.records {
-    limit = timetable.timeout else break
+    limit = timetable.policy.timeout else break
     :ruled(judge, :certified(name, _, _, _)) = record.event else continue
     request = timetable.requests[name]
     if judge != request.node or not timetable.is_late(name, record.time) { continue }
 
     submitted = request.span.end
     expected.push(
-      (submitted, Record { time: submitted.0 + limit, event: :timed_out(judge, name, limit) })
+      (submitted, Record { time: submitted.time + limit, event: :timed_out(judge, name, limit) })
     )
   }
 
@@ -88,7 +87,7 @@ fn expect_right_verdicts(timetable: Timetable, outcome: Outcome) -> (List<Effect
     :ruled(judge, :certified(name, origin, snapshot, verdict)) = record.event else continue
     request = timetable.requests[name]
     instant = timetable.instant_of(name, record)
-    expect record.time == instant.0
+    expect record.time == instant.time
     expect timetable.could_have_majority(request, instant)
     expect not timetable.is_down(judge, instant, instant)
     if judge != 0 { continue }
@@ -122,46 +121,46 @@ fn expect_right_verdicts(timetable: Timetable, outcome: Outcome) -> (List<Effect
   (commits, states)
 }
 
-type Ending = lost(node: Size, time: Int) | refused(node: Size, time: Int) | certified
+// How far a try got: it was lost or refused, there and then, or it reached the stream.
+type Fate = lost(node: Size, time: Int) | refused(node: Size, time: Int) | certified
 
-fn expected_ending(timetable: Timetable, name: Str, seen: State, commits: [Effect]) -> Ending {
+fn expected_fate(timetable: Timetable, name: Str, seen: State, commits: [Effect]) -> Fate {
   request = timetable.requests[name]
   start = request.span.start
-  if timetable.is_down(request.node, start, start) { return :lost(request.node, start.0) }
+  if timetable.is_down(request.node, start, start) { return :lost(request.node, start.time) }
   if effect_of(name, request.statements, seen) is none or has_taken_effect(name, commits) {
-    return :refused(request.node, start.0)
+    return :refused(request.node, start.time)
   }
 
-  if timetable.interruption(request) is some(crash) { return :lost(request.node, crash.0) }
+  if timetable.interruption(request) is some(crash) { return :lost(request.node, crash.time) }
   :certified
 }
 
-fn endings_of(outcome: Outcome) -> Map<Text, List<Ending>> {
-  var endings = Map<Text, List<Ending>>()
+fn fates_of(outcome: Outcome) -> Map<Text, List<Fate>> {
+  var fates = Map<Text, List<Fate>>()
   for record in outcome.records {
     match record.event {
-      :lost(node, name) => endings.get_or_insert(name, []).push(:lost(node, record.time))
-      :refused(node, name, _, _) =>
-        endings.get_or_insert(name, []).push(:refused(node, record.time))
-      :ruled(0, :certified(name, _, _, _)) => endings.get_or_insert(name, []).push(:certified)
+      :lost(node, name) => fates.get_or_insert(name, []).push(:lost(node, record.time))
+      :refused(node, name, _, _) => fates.get_or_insert(name, []).push(:refused(node, record.time))
+      :ruled(0, :certified(name, _, _, _)) => fates.get_or_insert(name, []).push(:certified)
       else => {}
     }
   }
 
-  endings
+  fates
 }
 
 // Nodes that can reach each other have the same verdicts and prunings, and if they're a majority,
 // none of them is still waiting for a verdict.
 pub fn expect_settled(timetable: Timetable, outcome: Outcome, time: Int) {
   for node in 0..timetable.nodes {
-    group = timetable.in_reach(node, (time, -1))
+    group = timetable.in_reach(node, Instant { time, turn: first_turn })
     reached = rulings_before(outcome, node, time)
     for other in group { expect rulings_before(outcome, other, time) == reached }
     if group.size * 2 <= timetable.nodes { continue }
     for ruling in audit.rulings_by(outcome, node)[reached.size..] {
       :certified(name, origin, _, _) = ruling else continue
-      expect origin != node or timetable.requests[name].span.end.0 >= time
+      expect origin != node or timetable.requests[name].span.end.time >= time
     }
   }
 }

@@ -3,11 +3,27 @@
 import ../scenario { Scenario }
 import ../simulation { Outcome, Record }
 import ../transaction { Statement }
-import ../tries { Retries, Timeout }
+import ../tries { RetryPolicy }
 
-// A time, and a place among the things that happen then. Lines go in the order that they're
-// written.
-pub type Instant = (Int, Int)
+// A time, and a turn among the things that happen in that millisecond.
+pub data Instant { time: Int, turn: Turn }
+
+// The phases below come in order. Within one, `order` decides, and a line starts before it ends.
+pub data Turn { phase: Int, order: Int = 0, is_end: Bool = false }
+
+Instant is Ordered
+Turn is Ordered
+
+pub const first_turn = Turn { phase: 0 }
+
+// Lines go in the order that they're written.
+fn turn_of_line(line: Int, is_end: Bool) -> Turn { Turn { phase: 1, order: line, is_end } }
+
+// Then retries are submitted, in the order of the records that led to them.
+fn turn_of_retry(record: Int) -> Turn { Turn { phase: 2, order: record } }
+
+// Then messages arrive, and tries time out.
+const last_turn = Turn { phase: 3 }
 
 pub data Span { start: Instant, end: Instant }
 
@@ -20,20 +36,27 @@ pub data Request {
   commits_before_abort: Int? = none,  // Only a retry after an abort has this.
 }
 
+// Where and when the try after another begins, and its turn to be submitted.
+data Sequel { node: Size, start: Instant, turn: Turn, commits_before_abort: Int? = none }
+
 pub data Fault { nodes: List<Size>, span: Span }
 
 pub data Timetable {
   nodes: Size,
-  timeout: Timeout?,
+  policy: RetryPolicy,
   requests: Map<Text, Request> = Map(),
   crashes: List<Fault> = [],
   partitions: List<Fault> = [],
 }
 
-pub fn timetable_of(plan: Scenario, timeout: Timeout? = none) -> Timetable {
-  var timetable = Timetable { nodes: plan.nodes, timeout }
+pub fn timetable_of(plan: Scenario, policy: RetryPolicy, outcome: Outcome) -> Timetable {
+  var timetable = Timetable { nodes: plan.nodes, policy }
   for line, step in plan.steps {
-    span = Span { start: (step.start, 2 * line), end: (step.start + step.duration, 2 * line + 1) }
+    span = Span {
+      start: Instant { time: step.start, turn: turn_of_line(line, is_end: false) },
+      end: Instant { time: step.start + step.duration, turn: turn_of_line(line, is_end: true) },
+    }
+
     match step.activity {
       :run(node, request) => timetable.requests[request.name] = Request {
         node,
@@ -45,6 +68,7 @@ pub fn timetable_of(plan: Scenario, timeout: Timeout? = none) -> Timetable {
     }
   }
 
+  timetable.add_retries(outcome)
   timetable
 }
 
@@ -90,12 +114,16 @@ fn Timetable.loss(self, request: Request) -> Instant? {
 
 // Messages arrive after the lines for their time. A lone node needs none, and rules as it submits.
 pub fn Timetable.instant_of(self, name: Str, verdict: Record) -> Instant {
-  if @nodes == 1 { @requests[name].span.end } else { (verdict.time, Int.max_value()) }
+  if @nodes == 1 {
+    @requests[name].span.end
+  } else {
+    Instant { time: verdict.time, turn: last_turn }
+  }
 }
 
 // Whether a verdict that the try's own node reaches at this time comes after its timeout.
 pub fn Timetable.is_late(self, name: Str, time: Int) -> Bool {
-  @timeout is some(limit) and time - @requests[name].span.end.0 > limit
+  @policy.timeout is some(limit) and time - @requests[name].span.end.time > limit
 }
 
 // How many commits the try's node may have applied when it began. A retry after an abort has every
@@ -113,60 +141,62 @@ pub fn Timetable.snapshots(self, request: Request, outcome: Outcome) -> List<Int
 }
 
 // Adds a try, if one is left, for each timeout, each abort that's in time and, with a timeout, each
-// loss. It's submitted after the lines for its time. The timeouts and losses are the run's, and
-// `expect_right_timeouts` and `expected_ending` check them.
-pub fn Timetable.add_retries(edit self, plan: Scenario, outcome: Outcome, retries: Retries) {
+// loss. The timeouts and losses are the run's, and `expect_right_timeouts` and `expected_fate`
+// check them.
+fn Timetable.add_retries(edit self, outcome: Outcome) {
   var commits = List.filled(@nodes, 0)
   for at, record in outcome.records {
-    place = 2 * plan.steps.size + at
+    turn = turn_of_retry(at)
     match record.event {
       :ruled(judge, :certified(_, _, _, :commit)) => commits[judge] += 1
       :ruled(judge, :certified(name, _, _, _)) => {
         if judge != @requests[name].node or @is_late(name, record.time) { continue }
-        @add_try_after(name, retries, judge, @instant_of(name, record), place, commits[judge])
+        start = @instant_of(name, record)
+        @add_try_after(name, Sequel {
+          node: judge,
+          start,
+          turn,
+          commits_before_abort: commits[judge],
+        })
       }
       :timed_out(silent, name, _) => {
-        start = (record.time, Int.max_value())
-        @add_try_after(name, retries, @node_after(silent), start, place, none)
+        start = Instant { time: record.time, turn: last_turn }
+        @add_try_after(name, Sequel { node: @node_after(silent), start, turn })
       }
-      :lost(down, name) if @timeout is not none => {
-        request = @requests[name]
-        start = @loss(request) else panic("it shouldn't have been lost")
-
-        // A retry that's lost as it begins passes on its turn.
-        turn = if name.has('#') and start == request.span.start {
-          request.span.end.1
-        } else {
-          place
-        }
-
-        @add_try_after(name, retries, @node_after(down), start, turn, none)
-      }
+      :lost(down, name) if @policy.timeout is not none =>
+        @add_try_after(name, @sequel_to_loss(name, down, turn))
       else => {}
     }
   }
 }
 
-fn Timetable.add_try_after(
-  edit self,
-  name: Str,
-  retries: Retries,
-  node: Size,
-  start: Instant,
-  place: Int,
-  commits_before_abort: Int?,
-) {
+fn Timetable.sequel_to_loss(self, name: Str, down: Size, turn: Turn) -> Sequel {
+  lost = @requests[name]
+  start = @loss(lost) else panic("it shouldn't have been lost")
+
+  // A retry that's lost as it begins is followed before anything else happens, so the next try
+  // takes over its turn.
+  is_lost_at_once = name.has('#') and start == lost.span.start
+  Sequel {
+    node: @node_after(down),
+    start,
+    turn: if is_lost_at_once { lost.span.end.turn } else { turn },
+  }
+}
+
+fn Timetable.add_try_after(edit self, name: Str, sequel: Sequel) {
   (transaction, suffix) = name.cut('#')
   number = suffix?.to_int() else 1
-  if number > retries { return }
+  if number > @policy.retries { return }
 
   previous = @requests[name]
-  end = (start.0 + previous.span.end.0 - previous.span.start.0, place)
+  duration = previous.span.end.time - previous.span.start.time
+  end = Instant { time: sequel.start.time + duration, turn: sequel.turn }
   @requests["{transaction}#{number + 1}"] = Request {
-    ..previous,
-    node,
-    span: Span { start, end },
-    commits_before_abort,
+    node: sequel.node,
+    span: Span { start: sequel.start, end },
+    statements: previous.statements,
+    commits_before_abort: sequel.commits_before_abort,
   }
 }
 
