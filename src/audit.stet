@@ -3,17 +3,16 @@
 import ./node { Ruling }
 import ./scenario { Scenario }
 import ./simulation { Ending, Outcome }
-import ./transaction { Transaction }
-import ./tries { RetryPolicy, try_name }
+import ./tries { RetryPolicy, TryId }
 
 pub type Breach =
   | different_rulings(node: Size)
   | different_rows(node: Size)
-  | wrong_ending_count(name: Text, count: Int)
-  | pruned_too_soon(name: Text)
-  | missing_retry(name: Text)
-  | extra_try(name: Text)
-  | took_effect_twice(name: Text)
+  | wrong_ending_count(TryId, count: Int)
+  | pruned_too_soon(TryId)
+  | missing_retry(TryId)
+  | extra_try(TryId)
+  | took_effect_twice(transaction: Size)
 
 // How many times a try ended, and how it first did.
 data Tally { count: Int, ending: Ending }
@@ -33,40 +32,48 @@ pub fn find_breach(plan: Scenario, outcome: Outcome, policy: RetryPolicy) -> Bre
     if outcome.nodes[id].replica.database.store.rows != rows { return :different_rows(id) }
   }
 
-  var tallies = Map<Text, Tally>(), timed_out = Set<Text>()
+  var tallies = Map<TryId, Tally>(), timed_out = Set<TryId>()
   for record in outcome.records {
-    if record.event is :ruled(_, :certified(name, _, _, :too_old)) { return :pruned_too_soon(name) }
-    if record.event is :timed_out(_, name, _) { timed_out.add(name) }
-    (name, ending) = record.event.ending() else continue
-    tallies.get_or_insert(name, Tally { count: 0, ending }).count += 1
+    if record.event is :ruled(_, :certified(try_id, _, _, :too_old)) {
+      return :pruned_too_soon(try_id)
+    }
+
+    if record.event is :timed_out(_, try_id, _) { timed_out.add(try_id) }
+    (try_id, ending) = record.event.ending() else continue
+    tallies.get_or_insert(try_id, Tally { count: 0, ending }).count += 1
   }
 
-  for step in plan.steps {
-    :run(_, request) = step.activity else continue
-    if remove_tries(edit tallies, timed_out, request, policy) is some(breach) { return breach }
+  for transaction in 0..plan.transactions.size {
+    if remove_tries(edit tallies, timed_out, plan, transaction, policy) is some(breach) {
+      return breach
+    }
   }
 
-  for name, _ in tallies { return :extra_try(name) }
+  for try_id, _ in tallies { return :extra_try(try_id) }
   none
 }
 
 // Removes the tries that the transaction should have had, each of which has to have ended once.
 fn remove_tries(
-  edit tallies: Map<Text, Tally>,
-  timed_out: Set<Text>,
-  request: Transaction,
+  edit tallies: Map<TryId, Tally>,
+  timed_out: Set<TryId>,
+  plan: Scenario,
+  transaction: Size,
   policy: RetryPolicy,
 ) -> Breach? {
   var commits = 0
   for number in 1..=policy.retries + 1 {
-    name = try_name(request.name, number)
-    tally = tallies.swap_remove(name)
-      else return if number == 1 { :wrong_ending_count(name, 0) } else { :missing_retry(name) }
-    if tally.count != 1 { return :wrong_ending_count(name, tally.count) }
+    try_id = TryId { transaction, number }
+    tally = tallies.swap_remove(try_id)
+      else return if number == 1 { :wrong_ending_count(try_id, 0) } else { :missing_retry(try_id) }
+    if tally.count != 1 { return :wrong_ending_count(try_id, tally.count) }
     if tally.ending is :committed { commits += 1 }
-    if commits > 1 and not request.only_checks() { return :took_effect_twice(request.name) }
+    if commits > 1 and not plan.transactions[transaction].only_checks() {
+      return :took_effect_twice(transaction)
+    }
+
     is_last = match tally.ending {
-      :committed => not timed_out.has(name)
+      :committed => not timed_out.has(try_id)
       :aborted => false
       :refused => true
       :lost => policy.timeout is none

@@ -3,7 +3,7 @@ import ./certifier { Verdict }
 import ./network { Settings }
 import ./node { Node }
 import ./simulation { Event, Record }
-import ./tries { one_try, without_timeout }
+import ./tries { one_try, try_named, without_timeout }
 
 data Run { plan: Scenario, policy: RetryPolicy, outcome: Outcome }
 
@@ -12,6 +12,8 @@ fn play(script: Str, policy: RetryPolicy, settings: Settings = Settings {}) -> R
   outcome = simulation.run(plan, settings, policy)
   Run { plan, policy, outcome }
 }
+
+fn Run.id(self, name: Str) -> TryId { try_named(@plan, name) }
 
 fn Run.breach_by(self, policy: RetryPolicy) -> Breach? { find_breach(@plan, @outcome, policy) }
 
@@ -26,18 +28,19 @@ fn Run.forget(edit self, is_forgotten: fn(Event) -> Bool) {
 }
 
 fn Run.forget_ending(edit self, name: Str) {
+  try_id = @id(name)
   @forget(event => match event {
-    :ruled(_, :certified(ended, _, _, _)) | :refused(_, ended, _, _) => ended == name
+    :ruled(_, :certified(ended, _, _, _)) | :refused(_, ended, _, _) => ended == try_id
     else => false
   })
 }
 
 fn Run.forge(edit self, event: Event) { @outcome.records.push(Record { time: 0, event }) }
 
-fn Run.forge_loss(edit self, name: Str) { @forge(:lost(0, name)) }
+fn Run.forge_loss(edit self, name: Str) { @forge(:lost(0, @id(name))) }
 
 fn Run.forge_verdict(edit self, name: Str, verdict: Verdict) {
-  for id in 0..@plan.nodes { @forge(:ruled(id, :certified(name, 0, 0, verdict))) }
+  for id in 0..@plan.nodes { @forge(:ruled(id, :certified(@id(name), 0, 0, verdict))) }
 }
 
 fn one_insert() -> Run { play("table t\nat 0 run a on n1: insert t/1", one_try) }
@@ -85,13 +88,15 @@ test "a node that differs is caught" {
 
 test "a transaction with no ending, or two, is caught" {
   honest = one_insert()
-  expect honest.breach_after(run => run.outcome.records.clear()) == :wrong_ending_count("a", 0)
-  expect honest.breach_after(run => run.forge_loss("a")) == :wrong_ending_count("a", 2)
+  expect honest.breach_after(run => run.outcome.records.clear())
+    == :wrong_ending_count(honest.id("a"), 0)
+  expect honest.breach_after(run => run.forge_loss("a")) == :wrong_ending_count(honest.id("a"), 2)
 }
 
 test "history that was pruned too soon is caught" {
   honest = one_insert()
-  expect honest.breach_after(run => run.forge_verdict("a#2", :too_old)) == :pruned_too_soon("a#2")
+  expect honest.breach_after(run => run.forge_verdict("a#2", :too_old))
+    == :pruned_too_soon(honest.id("a#2"))
 }
 
 test "a try after the last is caught, however the last one ended" {
@@ -99,33 +104,34 @@ test "a try after the last is caught, however the last one ended" {
   expect honest.breach_by(without_timeout(1)) is :extra_try(_)
 
   name = each("a#2", "a#3", "b#3", "d#4", "e#3", "f#2")
-  expect honest.breach_after(run => run.forge_verdict(name, :commit)) == :extra_try(name)
+  expect honest.breach_after(run => run.forge_verdict(name, :commit)) == :extra_try(honest.id(name))
 }
 
 test "an abort with tries left has to have one more, which ends once" {
   honest = every_ending()
-  expect honest.breach_by(without_timeout(3)) == :missing_retry("d#4")
+  expect honest.breach_by(without_timeout(3)) == :missing_retry(honest.id("d#4"))
 
   name = each("b#2", "c#2", "d#3", "e#2")
-  expect honest.breach_after(run => run.forget_ending(name)) == :missing_retry(name)
-  expect honest.breach_after(run => run.forge_loss(name)) == :wrong_ending_count(name, 2)
+  expect honest.breach_after(run => run.forget_ending(name)) == :missing_retry(honest.id(name))
+  expect honest.breach_after(run => run.forge_loss(name)) == :wrong_ending_count(honest.id(name), 2)
 }
 
 test "a timeout with tries left is followed by just one more" {
   honest = unheard_commit(each("update t/1", "check t/1"))
-  expect honest.breach_after(run => run.forget_ending("a#2")) == :missing_retry("a#2")
+  expect honest.breach_after(run => run.forget_ending("a#2")) == :missing_retry(honest.id("a#2"))
   expect honest.breach_after(run => run.forget(event => event is :timed_out(_, _, _)))
-    == :extra_try("a#2")
-  expect honest.breach_after(run => run.forge_loss("a#3")) == :extra_try("a#3")
+    == :extra_try(honest.id("a#2"))
+  expect honest.breach_after(run => run.forge_loss("a#3")) == :extra_try(honest.id("a#3"))
 }
 
 test "a transaction that takes effect twice is caught" {
-  breach = unheard_commit("check t/1; update t/1").breach_after(run => {
+  honest = unheard_commit("check t/1; update t/1")
+  breach = honest.breach_after(run => {
     run.forget_ending("a#2")
     run.forge_verdict("a#2", :commit)
   })
 
-  expect breach == :took_effect_twice("a")
+  expect breach == :took_effect_twice(honest.id("a").transaction)
 }
 
 test "a loss with tries left is followed by another just if there's a timeout" {
@@ -135,9 +141,9 @@ test "a loss with tries left is followed by another just if there's a timeout" {
   stopped = play(script, stays)
   expect stopped.breach_by(stays) is none
   expect stopped.breach_by(RetryPolicy { ..moves_on, retries: 0 }) is none
-  expect stopped.breach_by(moves_on) == :missing_retry("a#2")
+  expect stopped.breach_by(moves_on) == :missing_retry(stopped.id("a#2"))
 
   moved = play(script, moves_on)
   expect moved.breach_by(moves_on) is none
-  expect moved.breach_by(stays) == :extra_try("a#2")
+  expect moved.breach_by(stays) == :extra_try(moved.id("a#2"))
 }

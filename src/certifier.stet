@@ -1,19 +1,14 @@
 // The certification test, and the history of commits that it looks for conflicts in.
 import ./conflicts { Touch, clash, makes, rows_clash, touches }
 import ./rows { Changes, RowId }
+import ./tries { TryId }
 
-// What a node submits for a transaction. `snapshot` is how many commits its copy had when the
-// transaction began, so the commits from that index on are concurrent with it.
-pub data WriteSet {
-  transaction_id: Size,
-  name: Text,
-  snapshot: Size,
-  changes: Changes,
-  checked: List<RowId>,
-}
+// What a node submits for a try. `snapshot` is how many commits its copy had when the try began, so
+// the commits from that index on are concurrent with it.
+pub data WriteSet { try_id: TryId, snapshot: Size, changes: Changes, checked: List<RowId> }
 
 // A commit, and the row of it that made some touch.
-pub data Mark { index: Size, name: Text, row: RowId }
+pub data Mark { index: Size, try_id: TryId, row: RowId }
 
 // The loser's `row` makes `touch`, and the winner made its rival.
 pub data Conflict { row: RowId, touch: Touch, winner: Mark }
@@ -37,7 +32,7 @@ pub type Certifier {
   // Every mark is true.
   claim every touch, mark in @history {
     mark.index < @committed.size
-      and @committed[mark.index].name == mark.name
+      and @committed[mark.index].try_id == mark.try_id
       and makes(@committed[mark.index].changes, mark.row, touch)
   }
   // Nothing below the floor is kept.
@@ -78,7 +73,7 @@ spec fn has_no_clash(committed: [WriteSet], candidate: WriteSet) -> Bool {
 pub spec fn is_real(committed: [WriteSet], loser: WriteSet, conflict: Conflict) -> Bool {
   winner = conflict.winner
   loser.snapshot <= winner.index < committed.size
-    and committed[winner.index].name == winner.name
+    and committed[winner.index].try_id == winner.try_id
     and rows_clash(loser.changes, conflict.row, committed[winner.index].changes, winner.row)
     and makes(loser.changes, conflict.row, conflict.touch)
     and makes(committed[winner.index].changes, winner.row, conflict.touch.rival())
@@ -93,7 +88,7 @@ pub spec fn is_real(committed: [WriteSet], loser: WriteSet, conflict: Conflict) 
 // named. That's the first of the loser's checked rows to be written, and it has no other conflict.
 pub spec fn is_stale(committed: [WriteSet], loser: WriteSet, winner: Mark) -> Bool {
   loser.snapshot <= winner.index < committed.size
-    and committed[winner.index].name == winner.name
+    and committed[winner.index].try_id == winner.try_id
     and committed[winner.index].changes.has(winner.row)
     and is_unwritten(committed, winner.index + 1, winner.row)
     and has_no_clash(committed, loser)
@@ -156,7 +151,7 @@ fn mark_touches(edit history: Map<Touch, Mark>, commit: WriteSet, index: Size) -
   for at, (row, next) in made {
     invariant every (_, touch) in made[..at] { is_marked(history, touch, commit, index) }
 
-    history[next] = Mark { index, name: commit.name, row }
+    history[next] = Mark { index, try_id: commit.try_id, row }
   }
 
   made.map(((_, touch)) => touch)
@@ -164,7 +159,7 @@ fn mark_touches(edit history: Map<Touch, Mark>, commit: WriteSet, index: Size) -
 
 spec fn is_marked(history: Map<Touch, Mark>, touch: Touch, commit: WriteSet, index: Int) -> Bool {
   mark = history.get(touch) else return false
-  mark.index == index and mark.name == commit.name and makes(commit.changes, mark.row, touch)
+  mark.index == index and mark.try_id == commit.try_id and makes(commit.changes, mark.row, touch)
 }
 
 pub fn Certifier.prune(edit self, floor: Size) {

@@ -36,6 +36,9 @@ Run is cli.Cli {
   timeout as "--timeout MS"
 }
 
+// What the audit found wrong with a run.
+data BrokenRule { message: Text }
+
 fn print_lines(lines: [Text]) {
   for line in lines { Console.print(line) }
 }
@@ -52,7 +55,9 @@ fn play(script: Str, options: Run) {
   policy = RetryPolicy { retries: options.retries, timeout: options.timeout }
   outcome = simulation.run(plan, settings, policy)
   print_lines(report.timeline(plan, outcome, options.each_node))
-  if audit.find_breach(plan, outcome, policy) is some(breach) { fail breach }
+  if audit.find_breach(plan, outcome, policy) is some(breach) {
+    fail BrokenRule { message: report.breach_text(plan, breach) }
+  }
 
   if options.rows {
     Console.print("")
@@ -84,7 +89,7 @@ fn main() -> u8 {
     :generate(shape) => workload.generate(shape, line => Console.print(line))
     :run(file, options) => play(read_script(file), options) catch e {
       return match e {
-        audit.Breach(breach) => complain(1, "a rule was broken: {report.breach_text(breach)}")
+        BrokenRule(rule) => complain(1, "a rule was broken: {rule.message}")
         InvalidLine(line) => complain(2, "line {line.number}: {line.message}")
         io.Error(error) => complain(2, "{error}")
       }

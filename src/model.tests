@@ -3,7 +3,7 @@
 import random
 import ./model/expectations { checked_run, expect_correct_run, expect_settled }
 import ./model/scripts { Nodes, Weather, era, eras, long_faults }
-import ./tries { RetryPolicy, one_try, without_timeout }
+import ./tries { RetryPolicy, one_try, try_named, without_timeout }
 
 type FewRetries = Int where 1 <= it <= 3
 
@@ -84,8 +84,11 @@ test "tries that time out together go by when they were submitted, and not by wh
     """
   policy = RetryPolicy { retries: 2, timeout: 10 }
   run = checked_run(script, Weather.calm.settings(1), policy)
-  expect run.outcome.records.filter(record => record.time == 30).map(record => record.event)
-    == [:timed_out(1, "a", 10), :timed_out(0, "b", 10), :timed_out(1, "c#2", 10)]
+  expect run.outcome.records.filter(record => record.time == 30).map(record => record.event) == [
+    :timed_out(1, try_named(run.plan, "a"), 10),
+    :timed_out(0, try_named(run.plan, "b"), 10),
+    :timed_out(1, try_named(run.plan, "c#2"), 10),
+  ]
 }
 
 test "a crash loses just what it overlaps, even when they share a millisecond" {

@@ -6,6 +6,7 @@ import ./replica { Replica, has_taken_effect }
 import ./rows { RowId }
 import ./stream { Mesh, Stream, Submission }
 import ./transaction { Transaction, are_made_by, is_deserved, rows_checked_by }
+import ./tries { TryId }
 
 part proofs/cluster, proofs/rulings, proofs/horizons, proofs/verdicts, proofs/once
 
@@ -19,18 +20,18 @@ pub type Message = stream.Message<Entry>
 
 // What a node made of an entry in the stream. Every node should reach the same rulings.
 pub type Ruling =
-  | certified(name: Text, origin: Size, snapshot: Size, verdict: Verdict)
+  | certified(try_id: TryId, origin: Size, snapshot: Size, verdict: Verdict)
   | pruned(floor: Size, dropped: Size, kept: Size)
 
 pub data Output { rulings: List<Ruling>, messages: List<Message> }
 
-data Start { name: Text, snapshot: Size }
+data Start { try_id: TryId, snapshot: Size }
 
 pub type Node {
   pub readonly replica: Replica,
   stream: Stream<Entry>,
-  pub readonly open: Map<Text, WriteSet> = Map(),  // These have run, and aren't submitted yet.
-  // The oldest open transaction and all that have begun since, in order.
+  pub readonly open: Map<TryId, WriteSet> = Map(),  // These have run, and aren't submitted yet.
+  // The oldest open try and all that have begun since, in order.
   starts: Deque<Start> = Deque(),
   reported_horizon: Size = 0,
   ticks: Size = 0,
@@ -38,8 +39,8 @@ pub type Node {
   trail: ProofOnly<List<Stage>>,
 }
   claim is_trail(@trail, @stream.order) and identical(@trail[@stream.order.size].replica, @replica)
-  claim every name, write_set in @open {
-    @starts.items().has(Start { name, snapshot: write_set.snapshot })
+  claim every try_id, write_set in @open {
+    @starts.items().has(Start { try_id, snapshot: write_set.snapshot })
   }
   claim every late, start in @starts.items() {
     start.snapshot <= @replica.certifier.commits
@@ -78,48 +79,48 @@ pub fn Node.new(id: Size, nodes: Size) -> Node {
   }
 }
 
-// Runs a transaction against this node's copy, or fails with a Refusal.
-pub fn Node.begin(edit self, request: Transaction) {
-  require not @open.has(request.name)
+// Begins a try, by running its transaction against this node's copy, or fails with a Refusal.
+pub fn Node.begin(edit self, try_id: TryId, request: Transaction) {
+  require not @open.has(try_id)
   claim if succeeds {
-    @open.get(request.name) is some(write_set)
-      and write_set.transaction_id == request.id
-      and write_set.name == request.name
+    @open.get(try_id) is some(write_set)
+      and write_set.try_id == try_id
       and write_set.snapshot == @replica.certifier.commits
       and are_made_by(write_set.changes, request.statements, @replica.database)
       and write_set.checked == rows_checked_by(request.statements)
   }
 
   // A node that has a transaction's changes says so, and never blames anything else.
-  claim (fails :already_committed(_)) == has_taken_effect(@replica.certifier.committed, request.id)
+  claim (fails :already_committed)
+    == has_taken_effect(@replica.certifier.committed, try_id.transaction)
   claim if fails refusal {
     identical(self, old self)
-      and (refusal is :already_committed(_)
+      and (refusal is :already_committed
         or is_deserved(refusal, request.statements, @replica.database))
   }
 
-  claim every other: Text {
-    other == request.name or identical(@open.get(other), (old @open).get(other))
+  claim every other: TryId {
+    other == try_id or identical(@open.get(other), (old @open).get(other))
   }
 
-  @open[request.name] = @replica.begin(request)
-  @starts.push_back(Start { name: request.name, snapshot: @replica.certifier.commits })
+  @open[try_id] = @replica.begin(try_id, request)
+  @starts.push_back(Start { try_id, snapshot: @replica.certifier.commits })
 }
 
-// Asks to commit an open transaction. Returns false if it was refused, or lost in a crash.
-pub fn Node.submit(edit self, name: Str) -> Bool {
-  claim result == (old @open).has(name) and not @open.has(name)
-  claim every other: Text {
-    other == name or identical(@open.get(other), (old @open).get(other))
+// Asks to commit an open try. Returns false if it was refused, or lost in a crash.
+pub fn Node.submit(edit self, try_id: TryId) -> Bool {
+  claim result == (old @open).has(try_id) and not @open.has(try_id)
+  claim every other: TryId {
+    other == try_id or identical(@open.get(other), (old @open).get(other))
   }
 
   claim @stream.submitted.size == old @stream.submitted.size + Int(result)
-  claim if (old @open).get(name) is some(write_set) {
+  claim if (old @open).get(try_id) is some(write_set) {
     identical(@stream.submitted[old @stream.submitted.size].entry.value, :write_set(write_set))
   }
 
-  write_set = @open.swap_remove(name) else return false
-  while @starts.first() is some(oldest) and not @open.has(oldest.name) { @starts.pop_front() }
+  write_set = @open.swap_remove(try_id) else return false
+  while @starts.first() is some(oldest) and not @open.has(oldest.try_id) { @starts.pop_front() }
   @stream.submit(:write_set(write_set))
   true
 }
@@ -139,7 +140,7 @@ pub fn Node.tick(edit self) {
   }
 }
 
-// Submitted transactions don't count, because the stream keeps them ahead of a later horizon.
+// Submitted tries don't count, because the stream keeps them ahead of a later horizon.
 fn Node.horizon(self) -> Size {
   claim result <= @replica.certifier.commits
   claim every _, write_set in @open { result <= write_set.snapshot }
@@ -184,7 +185,7 @@ fn rule(edit state: Replica, origin: Size, entry: Entry) -> Ruling? {
 
   match entry {
     :write_set(candidate) =>
-      :certified(candidate.name, origin, candidate.snapshot, state.certify(candidate))
+      :certified(candidate.try_id, origin, candidate.snapshot, state.certify(candidate))
     :horizon(horizon) => {
       (floor, size) = (state.certifier.floor, state.certifier.history.size)
       state.note_horizon(origin, horizon)

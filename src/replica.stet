@@ -5,7 +5,7 @@ import ./conflicts
 import ./database { Database }
 import ./rows { Row, RowId }
 import ./transaction { Refusal, Transaction, are_made_by }
-import ./tries { transaction_of }
+import ./tries { TryId }
 
 part proofs/serial
 
@@ -29,7 +29,7 @@ pub type Replica {
 
 pub spec fn has_taken_effect(committed: [WriteSet], id: Int) -> Bool {
   any commit in committed {
-    commit.transaction_id == id and not commit.changes.is_empty()
+    commit.try_id.transaction == id and not commit.changes.is_empty()
   }
 }
 
@@ -53,22 +53,14 @@ pub spec fn Replica.is_safe(self, candidate: WriteSet) -> Bool {
 
 // A try is refused if this copy has the changes of another try of its transaction. If those come
 // later, certification lets only one of the two commit, since they write the same rows.
-pub fn Replica.begin(self, request: Transaction) -> WriteSet {
+pub fn Replica.begin(self, try_id: TryId, request: Transaction) -> WriteSet {
   claim if succeeds { result.snapshot == @certifier.commits and @is_safe(result) }
 
   // This comes first, since the statements may fail on what their own transaction did.
-  if @applied.get(request.id) == true {
-    fail Refusal.already_committed(transaction_of(request.name))
-  }
+  if @applied.get(try_id.transaction) == true { fail Refusal.already_committed }
 
   changes = request.run(@database)
-  WriteSet {
-    transaction_id: request.id,
-    name: request.name,
-    snapshot: @certifier.commits,
-    changes,
-    checked: request.checked_rows(),
-  }
+  WriteSet { try_id, snapshot: @certifier.commits, changes, checked: request.checked_rows() }
 }
 
 pub fn Replica.certify(edit self, candidate: WriteSet) -> Verdict uses nothing {
@@ -98,8 +90,8 @@ pub fn Replica.certify(edit self, candidate: WriteSet) -> Verdict uses nothing {
   @database.commit(candidate.changes)
   @certifier.record(candidate)
   if not candidate.changes.is_empty() {
-    @applied.grow_to(candidate.transaction_id + 1, false)
-    @applied[candidate.transaction_id] = true
+    @applied.grow_to(candidate.try_id.transaction + 1, false)
+    @applied[candidate.try_id.transaction] = true
   }
 
   prove every other: WriteSet {

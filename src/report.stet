@@ -3,10 +3,9 @@ import ./audit { Breach }
 import ./certifier { Conflict, Verdict }
 import ./node { Ruling }
 import ./scenario { Scenario, node_name }
-import ./schema { Schema }
 import ./simulation { Ending, Event, Outcome }
 import ./transaction { Condition, Refusal }
-import ./tries { RetryPolicy, transaction_of, try_number }
+import ./tries { RetryPolicy, TryId }
 
 data EndedTry { number: Int, ending: Ending }
 
@@ -22,22 +21,30 @@ pub fn timeline(plan: Scenario, outcome: Outcome, each_node: Bool) -> List<Text>
       shown = max(shown, reached[id])
     }
 
-    lines.push(
-      "{record.time} ms".pad_start(9) + "  {speaker}{event_text(plan.schema, record.event)}"
-    )
+    lines.push("{record.time} ms".pad_start(9) + "  {speaker}{event_text(plan, record.event)}")
   }
 
   lines
 }
 
-fn event_text(schema: Schema, event: Event) -> Text {
+// A scenario can't put a # in a name, so no two tries share one.
+pub fn try_name(plan: Scenario, try_id: TryId) -> Text {
+  name = plan.transactions[try_id.transaction].name
+  if try_id.number == 1 { name } else { "{name}#{try_id.number}" }
+}
+
+fn try_text(plan: Scenario, try_id: TryId, node: Size) -> Text {
+  "{try_name(plan, try_id)} on {node_name(node)}"
+}
+
+fn event_text(plan: Scenario, event: Event) -> Text {
   match event {
-    :ruled(_, ruling) => ruling_text(ruling)
-    :refused(id, name, _, refusal) =>
-      "refuse  {name} on {node_name(id)}: {refusal_text(schema, refusal)}"
-    :lost(id, name) => "lose    {name} on {node_name(id)}: the node is down"
-    :timed_out(id, name, waited) =>
-      "timeout {name} on {node_name(id)}: no verdict after {waited} ms"
+    :ruled(_, ruling) => ruling_text(plan, ruling)
+    :refused(id, try_id, _, refusal) =>
+      "refuse  {try_text(plan, try_id, id)}: {refusal_text(plan, try_id, refusal)}"
+    :lost(id, try_id) => "lose    {try_text(plan, try_id, id)}: the node is down"
+    :timed_out(id, try_id, waited) =>
+      "timeout {try_text(plan, try_id, id)}: no verdict after {waited} ms"
     :crashed(id) => "crash   {node_name(id)}"
     :restarted(id) => "restart {node_name(id)}"
     :isolated(ids) => "isolate {ids.map(node_name).join(" ")}"
@@ -45,51 +52,54 @@ fn event_text(schema: Schema, event: Event) -> Text {
   }
 }
 
-fn ruling_text(ruling: Ruling) -> Text {
+fn ruling_text(plan: Scenario, ruling: Ruling) -> Text {
   match ruling {
-    :certified(name, origin, _, verdict) => verdict_text("{name} on {node_name(origin)}", verdict)
+    :certified(try_id, origin, _, verdict) =>
+      verdict_text(plan, try_text(plan, try_id, origin), verdict)
     :pruned(floor, dropped, kept) =>
       "prune   history through commit {floor}: {dropped} dropped, {kept} kept"
   }
 }
 
-fn verdict_text(who: Str, verdict: Verdict) -> Text {
+fn verdict_text(plan: Scenario, who: Str, verdict: Verdict) -> Text {
   match verdict {
     :commit => "commit  {who}"
-    :conflict(conflict) => "abort   {who}: {conflict_text(conflict)}"
-    :stale_check(winner) => "abort   {who}: {winner.row} was checked, but {winner.name} wrote it"
+    :conflict(conflict) => "abort   {who}: {conflict_text(plan, conflict)}"
+    :stale_check(winner) =>
+      "abort   {who}: {winner.row} was checked, but {try_name(plan, winner.try_id)} wrote it"
     :too_old => "abort   {who}: it began before the oldest history"
   }
 }
 
-fn conflict_text(conflict: Conflict) -> Text {
+fn conflict_text(plan: Scenario, conflict: Conflict) -> Text {
   Conflict { row, touch, winner } = conflict
+  winner_name = try_name(plan, winner.try_id)
   match touch {
-    :writes(_) => "{row} was written first by {winner.name}"
-    :takes(value) => "{row} needs {value}, which {winner.name} stored in {winner.row}"
-    :refers_to(parent) => "{row} refers to {parent}, which {winner.name} deleted"
-    :deletes(_) => "{row} is the parent of {winner.row}, which {winner.name} wrote"
+    :writes(_) => "{row} was written first by {winner_name}"
+    :takes(value) => "{row} needs {value}, which {winner_name} stored in {winner.row}"
+    :refers_to(parent) => "{row} refers to {parent}, which {winner_name} deleted"
+    :deletes(_) => "{row} is the parent of {winner.row}, which {winner_name} wrote"
   }
 }
 
-fn refusal_text(schema: Schema, refusal: Refusal) -> Text {
+fn refusal_text(plan: Scenario, try_id: TryId, refusal: Refusal) -> Text {
   match refusal {
     :row_exists(row) => "{row} already exists"
     :no_such_row(row) => "{row} doesn't exist"
     :overflow(row) => "a number in {row} would overflow"
     :unmet(row, condition, found) => {
-      has = schema.condition_text(row.table, Condition {
+      has = plan.schema.condition_text(row.table, Condition {
         ..condition,
         comparison: :equal,
         cell: found,
       })
 
-      "{row} has {has}, which fails {schema.condition_text(row.table, condition)}"
+      "{row} has {has}, which fails {plan.schema.condition_text(row.table, condition)}"
     }
     :breaks(:duplicate(value, row, holder)) => "{row} needs {value}, which is in {holder}"
     :breaks(:missing_parent(child, parent)) => "{child} refers to {parent}, which doesn't exist"
     :breaks(:has_child(parent, child)) => "{parent} is the parent of {child}"
-    :already_committed(name) => "{name} has already committed"
+    :already_committed => "{plan.transactions[try_id.transaction].name} has already committed"
   }
 }
 
@@ -111,11 +121,11 @@ fn counts_over(a: EndedTry, b: EndedTry) -> Bool {
 }
 
 pub fn summary(outcome: Outcome, policy: RetryPolicy) -> List<Text> {
-  var counted = Map<Text, EndedTry>(), retried = 0, committed_retries = 0
+  var counted = Map<Size, EndedTry>(), retried = 0, committed_retries = 0
   for record in outcome.records {
-    (name, ending) = record.event.ending() else continue
-    ended = EndedTry { number: try_number(name), ending }
-    edit chosen = counted.get_or_insert(transaction_of(name), ended)
+    (try_id, ending) = record.event.ending() else continue
+    ended = EndedTry { number: try_id.number, ending }
+    edit chosen = counted.get_or_insert(try_id.transaction, ended)
     if counts_over(ended, chosen) { chosen = ended }
 
     if ended.number > 1 {
@@ -139,14 +149,16 @@ pub fn summary(outcome: Outcome, policy: RetryPolicy) -> List<Text> {
   ]
 }
 
-pub fn breach_text(breach: Breach) -> Text {
+pub fn breach_text(plan: Scenario, breach: Breach) -> Text {
   match breach {
     :different_rulings(id) => "n1 and {node_name(id)} differ in their verdicts or their pruning"
     :different_rows(id) => "n1 and {node_name(id)} have different rows"
-    :wrong_ending_count(name, count) => "{name} ended {count} times"
-    :pruned_too_soon(name) => "history that {name} needed was pruned"
-    :missing_retry(name) => "{name} was due after an abort, a timeout or a loss, but never ended"
-    :extra_try(name) => "{name} came after its transaction's last try"
-    :took_effect_twice(name) => "{name} took effect more than once"
+    :wrong_ending_count(try_id, count) => "{try_name(plan, try_id)} ended {count} times"
+    :pruned_too_soon(try_id) => "history that {try_name(plan, try_id)} needed was pruned"
+    :missing_retry(try_id) =>
+      "{try_name(plan, try_id)} was due after an abort, a timeout or a loss, but never ended"
+    :extra_try(try_id) => "{try_name(plan, try_id)} came after its transaction's last try"
+    :took_effect_twice(transaction) =>
+      "{plan.transactions[transaction].name} took effect more than once"
   }
 }

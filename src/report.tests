@@ -2,12 +2,13 @@ import ./network { Settings }
 import ./simulation { Record }
 import ./tries { without_timeout }
 
-fn ending_of(name: Str, ending: Ending) -> Record {
+fn ending_of(number: Size, ending: Ending) -> Record {
+  try_id = TryId { transaction: 0, number }
   event: Event = match ending {
-    :committed => :ruled(0, :certified(name, 0, 0, :commit))
-    :aborted => :ruled(0, :certified(name, 0, 0, :too_old))
-    :refused => :refused(0, name, 0, :already_committed("buy"))
-    :lost => :lost(0, name)
+    :committed => :ruled(0, :certified(try_id, 0, 0, :commit))
+    :aborted => :ruled(0, :certified(try_id, 0, 0, :too_old))
+    :refused => :refused(0, try_id, 0, :already_committed)
+    :lost => :lost(0, try_id)
   }
 
   Record { time: 0, event }
@@ -25,7 +26,18 @@ test "a transaction counts by a commit, or else by its highest try, whichever en
     (Ending.aborted, Ending.lost, "0 committed, 0 aborted, 0 refused, 1 lost."),
   )
   var outcome = simulation.run(scenario.parse(""), Settings {}, without_timeout(9))
-  outcome.records = [ending_of("buy#9", ninth), ending_of("buy#10", tenth)]
+  outcome.records = [ending_of(9, ninth), ending_of(10, tenth)]
   if each(true, false) { outcome.records.reverse() }
   expect summary(outcome, without_timeout(9))[0] == totals
+}
+
+test "a breach names its try, or its transaction" {
+  plan = scenario.parse("table t\nat 0 run a on n1: insert t/1\nat 0 run b on n1: insert t/2")
+  (first, third) = (TryId { transaction: 1, number: 1 }, TryId { transaction: 1, number: 3 })
+  expect breach_text(plan, :wrong_ending_count(first, 2)) == "b ended 2 times"
+  expect breach_text(plan, :pruned_too_soon(first)) == "history that b needed was pruned"
+  expect breach_text(plan, :missing_retry(third))
+    == "b#3 was due after an abort, a timeout or a loss, but never ended"
+  expect breach_text(plan, :extra_try(third)) == "b#3 came after its transaction's last try"
+  expect breach_text(plan, :took_effect_twice(1)) == "b took effect more than once"
 }

@@ -18,5 +18,5 @@ pub fn delete(id: RowId) -> (RowId, Change) { (id, :delete) }
 
 pub fn sign_up(key: Size, address: Str) -> Transaction {
   statement = Statement { row: user(key), action: :insert([:unique(email(address))]) }
-  Transaction { id: key, name: "t{key}", statements: [statement] }
+  Transaction { name: "t{key}", statements: [statement] }
 }

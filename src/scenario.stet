@@ -6,11 +6,19 @@ import ./transaction { Transaction }
 const default_nodes = 3
 const padding = ascii_set(" \t")
 
-pub data Scenario { nodes: Size, schema: Schema, steps: List<Step> }
+pub data Scenario {
+  nodes: Size,
+  schema: Schema,
+  transactions: List<Transaction>,
+  steps: List<Step>,
+}
+
 pub data Step { start: Millis, duration: Millis, activity: Activity }
 
 pub type Activity =
-  | run(node: Size, request: Transaction)  // It runs at the start, and is submitted at the end.
+  // The first try at the transaction with this place. It runs at the start, and is submitted at the
+  // end.
+  | run(node: Size, transaction: Size)
   | crash(nodes: List<Size>)
   | isolate(nodes: List<Size>)
 
@@ -26,12 +34,18 @@ pub fn parse(text: Str) -> Scenario {
     }
   }
 
-  Scenario { nodes: parser.node_count(), schema: take parser.schema, steps: take parser.steps }
+  Scenario {
+    nodes: parser.node_count(),
+    schema: take parser.schema,
+    transactions: take parser.transactions,
+    steps: take parser.steps,
+  }
 }
 
 type Parser {
   nodes: Size? = none,
   schema: Schema = Schema.new(),
+  transactions: List<Transaction> = [],
   steps: List<Step> = [],
   names: Set<Text> = Set(),
 }
@@ -101,14 +115,16 @@ fn Parser.read_step(edit self, line: Str) {
   @steps.push(Step { start: parse_millis(words[1]), duration, activity })
 }
 
-fn Parser.read_transaction(edit self, word: Str, body: Str) -> Transaction {
+// Returns its place among the transactions.
+fn Parser.read_transaction(edit self, word: Str, body: Str) -> Size {
   name = schema.parse_name(word)
-  id = @names.size
   if not @names.add(name) {
     fail Mistake { message: "there's already a transaction {name}" }
   }
 
-  Transaction { id, name, statements: body.split(';').map(text => @schema.parse_statement(text)) }
+  statements = body.split(';').map(text => @schema.parse_statement(text))
+  @transactions.push(Transaction { name, statements })
+  @transactions.size - 1
 }
 
 fn Parser.parse_nodes(self, words: [Str]) -> List<Size> {

@@ -14,7 +14,8 @@ test "each kind of line is read" {
     at 0 isolate n1 n3 n1
     """)
   expect scenario.nodes == 5
-  expect scenario.steps[0] is Step { start: 7, duration: 20, activity: :run(4, request) }
+  expect scenario.steps[0] == Step { start: 7, duration: 20, activity: :run(4, 0) }
+  expect scenario.transactions is [request]
     and request.name == "first"
     and request.statements.map(statement => statement.action)
       == [:insert([:text("12:30")]), :delete]

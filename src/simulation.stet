@@ -1,9 +1,9 @@
 // Plays a scenario on simulated nodes, in simulated time, until nothing is left to happen.
-import ./network { Network, Settings }
+import ./network { Millis, Network, Settings }
 import ./node { Message, Node, Ruling }
-import ./scenario { Activity, Scenario, Step }
+import ./scenario { Activity, Scenario }
 import ./transaction { Refusal, Transaction }
-import ./tries { RetryPolicy, Timeout, try_name }
+import ./tries { RetryPolicy, Timeout, TryId }
 
 // How long nodes that a fault has left stuck go on resending and campaigning.
 const ticks_per_fault = 1000
@@ -13,9 +13,9 @@ pub data Record { time: Int, event: Event }
 
 pub type Event =
   | ruled(node: Size, ruling: Ruling)
-  | refused(node: Size, name: Text, snapshot: Size, refusal: Refusal)
-  | lost(node: Size, name: Text)  // Its node was down at some point before it was submitted.
-  | timed_out(node: Size, name: Text, waited: Timeout)  // It still ends with a verdict, later.
+  | refused(node: Size, try_id: TryId, snapshot: Size, refusal: Refusal)
+  | lost(node: Size, try_id: TryId)  // Its node was down at some point before it was submitted.
+  | timed_out(node: Size, try_id: TryId, waited: Timeout)  // It still ends with a verdict, later.
   | crashed(node: Size)
   | restarted(node: Size)
   | isolated(nodes: List<Size>)
@@ -24,12 +24,12 @@ pub type Event =
 pub type Ending = committed | aborted | refused | lost
 
 // The try that this event ends, and how. Of the nodes' verdicts, only the first node's counts.
-pub fn Event.ending(self) -> (Str, Ending)? {
+pub fn Event.ending(self) -> (TryId, Ending)? {
   match self {
-    :ruled(0, :certified(name, _, _, :commit)) => (name, :committed)
-    :ruled(0, :certified(name, _, _, _)) => (name, :aborted)
-    :refused(_, name, _, _) => (name, :refused)
-    :lost(_, name) => (name, :lost)
+    :ruled(0, :certified(try_id, _, _, :commit)) => (try_id, :committed)
+    :ruled(0, :certified(try_id, _, _, _)) => (try_id, :aborted)
+    :refused(_, try_id, _, _) => (try_id, :refused)
+    :lost(_, try_id) => (try_id, :lost)
     else => none
   }
 }
@@ -37,13 +37,10 @@ pub fn Event.ending(self) -> (Str, Ending)? {
 type Task =
   | start(step: Size)
   | finish(step: Size)
-  | submit_retry(node: Size, name: Text)
-  | time_out(node: Size, name: Text, waited: Timeout)
+  | submit_retry(node: Size, try_id: TryId)
+  | time_out(node: Size, try_id: TryId, waited: Timeout)
   | arrive(Message)
   | tick
-
-// One try at the transaction in a step.
-data Attempt { step: Size, number: Size }
 
 data Scheduled { time: Int, order: Size, task: Task }
 
@@ -55,10 +52,11 @@ fn is_sooner(a: Scheduled, b: Scheduled) -> Bool {
 }
 
 type Cluster {
-  steps: [Step],
+  transactions: [Transaction],
   policy: RetryPolicy,
-  retriable: Map<Text, Attempt> = Map(),  // The tries whose transactions have another left.
-  awaited: Set<Text> = Set(),             // The submitted tries that can still time out.
+  // The tries that another can follow, and how long they're open.
+  retriable: Map<TryId, Millis> = Map(),
+  awaited: Set<TryId> = Set(),  // The submitted tries that can still time out.
   nodes: List<Node>,
   outages: List<Size>,  // How many crashes each node is in, since they may overlap.
   network: Network,
@@ -72,7 +70,7 @@ type Cluster {
 
 pub fn run(plan: Scenario, settings: Settings, policy: RetryPolicy) -> Outcome uses nothing {
   var cluster = Cluster {
-    steps: plan.steps,
+    transactions: plan.transactions,
     policy,
     nodes: List.filled_by(plan.nodes, id => Node.new(id, plan.nodes)),
     outages: List.filled(plan.nodes, 0),
@@ -82,8 +80,8 @@ pub fn run(plan: Scenario, settings: Settings, policy: RetryPolicy) -> Outcome u
   for index, step in plan.steps {
     cluster.schedule(step.start, :start(index))
     cluster.schedule(step.start + step.duration, :finish(index))
-    if step.activity is :run(_, request) {
-      cluster.allow_retry(request.name, Attempt { step: index, number: 1 })
+    if step.activity is :run(_, transaction) {
+      cluster.allow_retry(TryId { transaction, number: 1 }, step.duration)
     }
   }
 
@@ -92,8 +90,8 @@ pub fn run(plan: Scenario, settings: Settings, policy: RetryPolicy) -> Outcome u
     match take next.task {
       :start(step) => cluster.start(plan.steps[step].activity)
       :finish(step) => cluster.finish(plan.steps[step].activity)
-      :submit_retry(id, name) => cluster.submit(id, name)
-      :time_out(id, name, waited) => cluster.time_out(id, name, waited)
+      :submit_retry(id, try_id) => cluster.submit(id, try_id)
+      :time_out(id, try_id, waited) => cluster.time_out(id, try_id, waited)
       :arrive(message) => cluster.arrive(message)
       :tick => cluster.tick()
     }
@@ -118,7 +116,7 @@ fn Cluster.is_up(self, id: Size) -> Bool { @outages[id] == 0 }
 fn Cluster.start(edit self, activity: Activity) {
   if activity is not :run(_, _) { @ticks_since_fault = 0 }
   match activity {
-    :run(id, request) => @begin(id, request)
+    :run(id, transaction) => @begin(id, TryId { transaction, number: 1 })
     :crash(ids) => @crash(ids)
     :isolate(ids) => {
       @network.isolate(ids)
@@ -130,7 +128,7 @@ fn Cluster.start(edit self, activity: Activity) {
 fn Cluster.finish(edit self, activity: Activity) {
   if activity is not :run(_, _) { @ticks_since_fault = 0 }
   match activity {
-    :run(id, request) => @submit(id, request.name)
+    :run(id, transaction) => @submit(id, TryId { transaction, number: 1 })
     :crash(ids) => for id in ids {
       @outages[id] -= 1
       if not @is_up(id) { continue }
@@ -145,22 +143,22 @@ fn Cluster.finish(edit self, activity: Activity) {
   }
 }
 
-fn Cluster.begin(edit self, id: Size, request: Transaction) {
+fn Cluster.begin(edit self, id: Size, try_id: TryId) {
   if not @is_up(id) {
-    @record(:lost(id, request.name))
-    return @move_on(id, request.name)
+    @record(:lost(id, try_id))
+    return @move_on(id, try_id)
   }
 
-  @nodes[id].begin(request) catch refusal {
-    @record(:refused(id, request.name, @nodes[id].replica.certifier.commits, refusal))
+  @nodes[id].begin(try_id, @transactions[try_id.transaction]) catch refusal {
+    @record(:refused(id, try_id, @nodes[id].replica.certifier.commits, refusal))
   }
 }
 
-fn Cluster.submit(edit self, id: Size, name: Str) {
-  if not @nodes[id].submit(name) { return }
+fn Cluster.submit(edit self, id: Size, try_id: TryId) {
+  if not @nodes[id].submit(try_id) { return }
   if @policy.timeout is some(limit) {
-    @awaited.add(name)
-    @schedule(@now + limit, :time_out(id, name, limit))
+    @awaited.add(try_id)
+    @schedule(@now + limit, :time_out(id, try_id, limit))
   }
 
   @advance(id)
@@ -168,42 +166,39 @@ fn Cluster.submit(edit self, id: Size, name: Str) {
 
 // The try stays submitted, and may yet commit. It's the nodes that keep the next one from taking
 // effect as well.
-fn Cluster.time_out(edit self, id: Size, name: Str, waited: Timeout) {
-  if not @awaited.swap_remove(name) { return }
-  @record(:timed_out(id, name, waited))
-  @move_on(id, name)
+fn Cluster.time_out(edit self, id: Size, try_id: TryId, waited: Timeout) {
+  if not @awaited.swap_remove(try_id) { return }
+  @record(:timed_out(id, try_id, waited))
+  @move_on(id, try_id)
 }
 
 // Follows a try that timed out or was lost with one on the next node. Only runs with a timeout do.
-fn Cluster.move_on(edit self, from: Size, name: Str) {
-  if @policy.timeout is not none { @retry((from + 1) % @nodes.size, name) }
+fn Cluster.move_on(edit self, from: Size, try_id: TryId) {
+  if @policy.timeout is not none { @retry((from + 1) % @nodes.size, try_id) }
 }
 
-fn Cluster.allow_retry(edit self, name: Str, attempt: Attempt) {
-  if attempt.number <= @policy.retries { @retriable[name] = attempt }
+fn Cluster.allow_retry(edit self, try_id: TryId, duration: Millis) {
+  if try_id.number <= @policy.retries { @retriable[try_id] = duration }
 }
 
 // Begins the try after `previous` on this node, unless none is left or it has begun already.
-fn Cluster.retry(edit self, id: Size, previous: Str) {
-  last = @retriable.swap_remove(previous) else return
-  step = @steps[last.step]
-  :run(_, request) = step.activity else panic("only a transaction is tried")
-  next = Attempt { ..last, number: last.number + 1 }
-  name = try_name(request.name, next.number)
-  @allow_retry(name, next)
-  @begin(id, Transaction { ..request, name })
-  @schedule(@now + step.duration, :submit_retry(id, name))
+fn Cluster.retry(edit self, id: Size, previous: TryId) {
+  duration = @retriable.swap_remove(previous) else return
+  next = TryId { ..previous, number: previous.number + 1 }
+  @allow_retry(next, duration)
+  @begin(id, next)
+  @schedule(@now + duration, :submit_retry(id, next))
 }
 
 // All the nodes go down before any try moves on, so none begins on a node that's about to.
 fn Cluster.crash(edit self, ids: [Size]) {
-  var losses = List<(Size, Text)>()
+  var losses = List<(Size, TryId)>()
   for id in ids {
     if @is_up(id) {
       @record(:crashed(id))
-      for name in @nodes[id].open.keys() {
-        @record(:lost(id, name))
-        losses.push((id, name))
+      for try_id in @nodes[id].open.keys() {
+        @record(:lost(id, try_id))
+        losses.push((id, try_id))
       }
 
       @nodes[id].crash()
@@ -212,7 +207,7 @@ fn Cluster.crash(edit self, ids: [Size]) {
     @outages[id] += 1
   }
 
-  for (id, name) in losses { @move_on(id, name) }
+  for (id, try_id) in losses { @move_on(id, try_id) }
 }
 
 fn Cluster.arrive(edit self, take message: Message) {
@@ -258,9 +253,9 @@ fn Cluster.advance(edit self, id: Size) {
 
   // The copy already has all these rulings, so a retry's line has to come after all of theirs.
   for ruling in output.rulings {
-    if ruling is :certified(name, origin, _, verdict) and origin == id {
-      @awaited.swap_remove(name)
-      if verdict is not :commit { @retry(id, name) }
+    if ruling is :certified(try_id, origin, _, verdict) and origin == id {
+      @awaited.swap_remove(try_id)
+      if verdict is not :commit { @retry(id, try_id) }
     }
   }
 

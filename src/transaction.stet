@@ -4,8 +4,7 @@ import ./rows { Cell, Change, Changes, Row, RowId }
 
 part proofs/statements
 
-// Each try has its own name, and they all share the `id`. Ids count from 0.
-pub data Transaction { id: Size, name: Text, statements: List<Statement> }
+pub data Transaction { name: Text, statements: List<Statement> }
 pub data Statement { row: RowId, action: Action }
 pub type Action = insert(Row) | update(List<Assignment>) | delete | check(List<Condition>) | absent
 pub type Assignment = set(column: Size, cell: Cell) | add(column: Size, amount: Int)
@@ -21,14 +20,14 @@ pub table Comparison | symbol: Str | needs_number: Bool {
   above              | ">"         | true
 }
 
-// Why a transaction failed on its own node. The other nodes never hear of it.
+// Why a try failed on its own node. The other nodes never hear of it.
 pub type Refusal =
   | row_exists(RowId)
   | no_such_row(RowId)
   | overflow(RowId)
   | unmet(row: RowId, condition: Condition, found: Cell)
   | breaks(Violation)
-  | already_committed(transaction: Text)  // Another of its tries has taken effect.
+  | already_committed  // Another of its transaction's tries has taken effect.
 
 // Each statement sees the ones before it, and the constraints are checked after the last.
 pub fn Transaction.run(self, database: Database) -> Changes {

@@ -5,7 +5,7 @@ fn run(statements: [(RowId, Action)]) -> Changes {
   var database = Database.new()
   database.commit(Map.of_pairs([(user(1), Change.put([:number(10)]))]))
   listed = statements.map(((row, action)) => Statement { row, action })
-  Transaction { id: 0, name: "t", statements: listed }.run(database)
+  Transaction { name: "t", statements: listed }.run(database)
 }
 
 test "a statement sees the ones before it" {

@@ -2,11 +2,12 @@
 // calls none of the nodes' code.
 import ../rows { Cell, Row, RowId }
 import ../transaction { Condition, Statement }
+import ../tries { TryId }
 
 pub type State = Map<RowId, Row>
 
 // The rows that a transaction wrote and checked, and its own view of the database afterward.
-pub data Effect { name: Text, written: List<RowId>, checked: List<RowId>, view: State }
+pub data Effect { try_id: TryId, written: List<RowId>, checked: List<RowId>, view: State }
 
 pub fn is_consistent(state: State) -> Bool {
   state.all((_, row) => row.all(cell => match cell {
@@ -25,7 +26,7 @@ fn meets(row: [Cell], condition: Condition) -> Bool {
       and symbol.starts_with(if found < given { "<" } else { ">" }))
 }
 
-pub fn effect_of(name: Str, statements: [Statement], take view: State) -> Effect? {
+pub fn effect_of(try_id: TryId, statements: [Statement], take view: State) -> Effect? {
   var written = List<RowId>(), checked = List<RowId>()
   for statement in statements {
     id = statement.row
@@ -48,7 +49,7 @@ pub fn effect_of(name: Str, statements: [Statement], take view: State) -> Effect
   }
 
   if not is_consistent(view) { return none }
-  Effect { name, written, checked, view }
+  Effect { try_id, written, checked, view }
 }
 
 pub fn rows_conflict(a: Effect, a_id: RowId, b: Effect, b_id: RowId) -> Bool {
@@ -66,17 +67,21 @@ pub fn in_conflict(a: Effect, b: Effect) -> Bool {
 }
 
 // The first row that it checked and one of the others wrote, with the last of them to write it.
-pub fn overwritten_check(effect: Effect, others: [Effect]) -> (RowId, Text)? {
+pub fn overwritten_check(effect: Effect, others: [Effect]) -> (RowId, TryId)? {
   for id in effect.checked {
-    if others.last_where(other => other.written.has(id)) is some(other) { return (id, other.name) }
+    if others.last_where(other => other.written.has(id)) is some(other) {
+      return (id, other.try_id)
+    }
   }
 
   none
 }
 
 // Whether one of these commits wrote rows for the same transaction as this try.
-pub fn has_taken_effect(name: Str, commits: [Effect]) -> Bool {
-  commits.any(other => other.name.cut('#').0 == name.cut('#').0 and not other.written.is_empty())
+pub fn has_taken_effect(try_id: TryId, commits: [Effect]) -> Bool {
+  commits.any(
+    other => other.try_id.transaction == try_id.transaction and not other.written.is_empty()
+  )
 }
 
 pub fn after(take state: State, effect: Effect) -> State {

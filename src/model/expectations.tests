@@ -5,16 +5,16 @@
 import ../audit
 import ../network { Settings }
 import ../node { Ruling }
-import ../scenario
+import ../scenario { Scenario }
 import ../simulation { Outcome, Record }
-import ../tries { RetryPolicy }
+import ../tries { RetryPolicy, TryId }
 import ./effects {
   Effect, State, after, effect_of, has_taken_effect, in_conflict, is_consistent, overwritten_check,
   rows_conflict,
 }
 import ./timetable { Instant, Timetable, first_turn, timetable_of }
 
-pub data CheckedRun { timetable: Timetable, outcome: Outcome }
+pub data CheckedRun { plan: Scenario, timetable: Timetable, outcome: Outcome }
 
 // Plays a scenario, whose run has to pass the audit and agree with the model.
 pub fn checked_run(script: Str, settings: Settings, policy: RetryPolicy) -> CheckedRun {
@@ -24,7 +24,7 @@ pub fn checked_run(script: Str, settings: Settings, policy: RetryPolicy) -> Chec
 
   timetable = timetable_of(plan, policy, outcome)
   expect_model_agrees(timetable, outcome)
-  CheckedRun { timetable, outcome }
+  CheckedRun { plan, timetable, outcome }
 }
 
 pub fn expect_correct_run(script: Str, settings: Settings, policy: RetryPolicy) {
@@ -36,21 +36,21 @@ fn expect_model_agrees(timetable: Timetable, outcome: Outcome) {
   (commits, states) = expect_right_verdicts(timetable, outcome)
   fates = fates_of(outcome)
   expect fates.size == timetable.requests.size
-  for name, request in timetable.requests {
+  for try_id, request in timetable.requests {
     expect timetable.snapshots(request, outcome).any(snapshot => {
-      fates.get(name) == [expected_fate(timetable, name, states[snapshot], commits[..snapshot])]
+      fates.get(try_id) == [expected_fate(timetable, try_id, states[snapshot], commits[..snapshot])]
     })
   }
 
   for record in outcome.records {
-    :refused(_, name, snapshot, refusal) = record.event else continue
-    request = timetable.requests[name]
+    :refused(_, try_id, snapshot, refusal) = record.event else continue
+    request = timetable.requests[try_id]
     expect timetable.snapshots(request, outcome).has(snapshot)
-    if has_taken_effect(name, commits[..snapshot]) {
-      expect refusal == :already_committed(name.cut('#').0)
+    if has_taken_effect(try_id, commits[..snapshot]) {
+      expect refusal == :already_committed
     } else {
-      expect effect_of(name, request.statements, states[snapshot]) is none
-      expect refusal is not :already_committed(_)
+      expect effect_of(try_id, request.statements, states[snapshot]) is none
+      expect refusal is not :already_committed
     }
   }
 
@@ -65,13 +65,13 @@ fn expect_right_timeouts(timetable: Timetable, outcome: Outcome) {
   var expected = List<(Instant, Record)>()
   for record in outcome.records {
     limit = timetable.policy.timeout else break
-    :ruled(judge, :certified(name, _, _, _)) = record.event else continue
-    request = timetable.requests[name]
-    if judge != request.node or not timetable.is_late(name, record.time) { continue }
+    :ruled(judge, :certified(try_id, _, _, _)) = record.event else continue
+    request = timetable.requests[try_id]
+    if judge != request.node or not timetable.is_late(try_id, record.time) { continue }
 
     submitted = request.span.end
     expected.push(
-      (submitted, Record { time: submitted.time + limit, event: :timed_out(judge, name, limit) })
+      (submitted, Record { time: submitted.time + limit, event: :timed_out(judge, try_id, limit) })
     )
   }
 
@@ -84,35 +84,35 @@ fn expect_right_verdicts(timetable: Timetable, outcome: Outcome) -> (List<Effect
   var states: List<State> = [Map()]
   var commits = List<Effect>()
   for record in outcome.records {
-    :ruled(judge, :certified(name, origin, snapshot, verdict)) = record.event else continue
-    request = timetable.requests[name]
-    instant = timetable.instant_of(name, record)
+    :ruled(judge, :certified(try_id, origin, snapshot, verdict)) = record.event else continue
+    request = timetable.requests[try_id]
+    instant = timetable.instant_of(try_id, record)
     expect record.time == instant.time
     expect timetable.could_have_majority(request, instant)
     expect not timetable.is_down(judge, instant, instant)
     if judge != 0 { continue }
 
     expect origin == request.node and timetable.snapshots(request, outcome).has(snapshot)
-    effect =
-      effect_of(name, request.statements, states[snapshot]) else panic("it should've been refused")
+    effect = effect_of(try_id, request.statements, states[snapshot])
+      else panic("it should've been refused")
     concurrent = commits[snapshot..]
     expect (verdict is :conflict(_)) == concurrent.any(other => in_conflict(effect, other))
     if verdict is :conflict(conflict) {
       expect concurrent.any(other => {
-        other.name == conflict.winner.name
+        other.try_id == conflict.winner.try_id
           and rows_conflict(effect, conflict.row, other, conflict.winner.row)
       })
     } else if overwritten_check(effect, concurrent) is some(reason) {
-      expect verdict is :stale_check(winner) and (winner.row, winner.name) == reason
+      expect verdict is :stale_check(winner) and (winner.row, winner.try_id) == reason
     } else {
       expect verdict is :commit
       states.push(after(states[commits.size], effect))
 
       // No other try of it has taken effect.
-      expect not has_taken_effect(name, commits)
+      expect not has_taken_effect(try_id, commits)
 
       // Run by itself at its place in the order, it passes its checks and leaves the same rows.
-      expect effect_of(name, request.statements, states[commits.size])?.view == states.last()
+      expect effect_of(try_id, request.statements, states[commits.size])?.view == states.last()
       commits.push(effect)
       expect is_consistent(states[commits.size])
     }
@@ -124,11 +124,11 @@ fn expect_right_verdicts(timetable: Timetable, outcome: Outcome) -> (List<Effect
 // How far a try got: it was lost or refused, there and then, or it reached the stream.
 type Fate = lost(node: Size, time: Int) | refused(node: Size, time: Int) | certified
 
-fn expected_fate(timetable: Timetable, name: Str, seen: State, commits: [Effect]) -> Fate {
-  request = timetable.requests[name]
+fn expected_fate(timetable: Timetable, try_id: TryId, seen: State, commits: [Effect]) -> Fate {
+  request = timetable.requests[try_id]
   start = request.span.start
   if timetable.is_down(request.node, start, start) { return :lost(request.node, start.time) }
-  if effect_of(name, request.statements, seen) is none or has_taken_effect(name, commits) {
+  if effect_of(try_id, request.statements, seen) is none or has_taken_effect(try_id, commits) {
     return :refused(request.node, start.time)
   }
 
@@ -136,13 +136,14 @@ fn expected_fate(timetable: Timetable, name: Str, seen: State, commits: [Effect]
   :certified
 }
 
-fn fates_of(outcome: Outcome) -> Map<Text, List<Fate>> {
-  var fates = Map<Text, List<Fate>>()
+fn fates_of(outcome: Outcome) -> Map<TryId, List<Fate>> {
+  var fates = Map<TryId, List<Fate>>()
   for record in outcome.records {
     match record.event {
-      :lost(node, name) => fates.get_or_insert(name, []).push(:lost(node, record.time))
-      :refused(node, name, _, _) => fates.get_or_insert(name, []).push(:refused(node, record.time))
-      :ruled(0, :certified(name, _, _, _)) => fates.get_or_insert(name, []).push(:certified)
+      :lost(node, try_id) => fates.get_or_insert(try_id, []).push(:lost(node, record.time))
+      :refused(node, try_id, _, _) =>
+        fates.get_or_insert(try_id, []).push(:refused(node, record.time))
+      :ruled(0, :certified(try_id, _, _, _)) => fates.get_or_insert(try_id, []).push(:certified)
       else => {}
     }
   }
@@ -159,8 +160,8 @@ pub fn expect_settled(timetable: Timetable, outcome: Outcome, time: Int) {
     for other in group { expect rulings_before(outcome, other, time) == reached }
     if group.size * 2 <= timetable.nodes { continue }
     for ruling in audit.rulings_by(outcome, node)[reached.size..] {
-      :certified(name, origin, _, _) = ruling else continue
-      expect origin != node or timetable.requests[name].span.end.time >= time
+      :certified(try_id, origin, _, _) = ruling else continue
+      expect origin != node or timetable.requests[try_id].span.end.time >= time
     }
   }
 }

@@ -3,7 +3,7 @@
 import ../scenario { Scenario }
 import ../simulation { Outcome, Record }
 import ../transaction { Statement }
-import ../tries { RetryPolicy }
+import ../tries { RetryPolicy, TryId }
 
 // A time, and a turn among the things that happen in that millisecond.
 pub data Instant { time: Int, turn: Turn }
@@ -44,7 +44,7 @@ pub data Fault { nodes: List<Size>, span: Span }
 pub data Timetable {
   nodes: Size,
   policy: RetryPolicy,
-  requests: Map<Text, Request> = Map(),
+  requests: Map<TryId, Request> = Map(),
   crashes: List<Fault> = [],
   partitions: List<Fault> = [],
 }
@@ -58,10 +58,10 @@ pub fn timetable_of(plan: Scenario, policy: RetryPolicy, outcome: Outcome) -> Ti
     }
 
     match step.activity {
-      :run(node, request) => timetable.requests[request.name] = Request {
+      :run(node, transaction) => timetable.requests[TryId { transaction, number: 1 }] = Request {
         node,
         span,
-        statements: request.statements,
+        statements: plan.transactions[transaction].statements,
       }
       :crash(nodes) => timetable.crashes.push(Fault { nodes, span })
       :isolate(nodes) => timetable.partitions.push(Fault { nodes, span })
@@ -113,17 +113,17 @@ fn Timetable.loss(self, request: Request) -> Instant? {
 }
 
 // Messages arrive after the lines for their time. A lone node needs none, and rules as it submits.
-pub fn Timetable.instant_of(self, name: Str, verdict: Record) -> Instant {
+pub fn Timetable.instant_of(self, try_id: TryId, verdict: Record) -> Instant {
   if @nodes == 1 {
-    @requests[name].span.end
+    @requests[try_id].span.end
   } else {
     Instant { time: verdict.time, turn: last_turn }
   }
 }
 
 // Whether a verdict that the try's own node reaches at this time comes after its timeout.
-pub fn Timetable.is_late(self, name: Str, time: Int) -> Bool {
-  @policy.timeout is some(limit) and time - @requests[name].span.end.time > limit
+pub fn Timetable.is_late(self, try_id: TryId, time: Int) -> Bool {
+  @policy.timeout is some(limit) and time - @requests[try_id].span.end.time > limit
 }
 
 // How many commits the try's node may have applied when it began. A retry after an abort has every
@@ -131,9 +131,9 @@ pub fn Timetable.is_late(self, name: Str, time: Int) -> Bool {
 // has one answer.
 pub fn Timetable.snapshots(self, request: Request, outcome: Outcome) -> List<Int> {
   most = outcome.records.count(record => {
-    record.event is :ruled(judge, :certified(name, _, _, :commit))
+    record.event is :ruled(judge, :certified(try_id, _, _, :commit))
       and judge == request.node
-      and @instant_of(name, record) <= request.span.start
+      and @instant_of(try_id, record) <= request.span.start
   })
 
   least = request.commits_before_abort else most
@@ -149,34 +149,34 @@ fn Timetable.add_retries(edit self, outcome: Outcome) {
     turn = turn_of_retry(at)
     match record.event {
       :ruled(judge, :certified(_, _, _, :commit)) => commits[judge] += 1
-      :ruled(judge, :certified(name, _, _, _)) => {
-        if judge != @requests[name].node or @is_late(name, record.time) { continue }
-        start = @instant_of(name, record)
-        @add_try_after(name, Sequel {
+      :ruled(judge, :certified(try_id, _, _, _)) => {
+        if judge != @requests[try_id].node or @is_late(try_id, record.time) { continue }
+        start = @instant_of(try_id, record)
+        @add_try_after(try_id, Sequel {
           node: judge,
           start,
           turn,
           commits_before_abort: commits[judge],
         })
       }
-      :timed_out(silent, name, _) => {
+      :timed_out(silent, try_id, _) => {
         start = Instant { time: record.time, turn: last_turn }
-        @add_try_after(name, Sequel { node: @node_after(silent), start, turn })
+        @add_try_after(try_id, Sequel { node: @node_after(silent), start, turn })
       }
-      :lost(down, name) if @policy.timeout is not none =>
-        @add_try_after(name, @sequel_to_loss(name, down, turn))
+      :lost(down, try_id) if @policy.timeout is not none =>
+        @add_try_after(try_id, @sequel_to_loss(try_id, down, turn))
       else => {}
     }
   }
 }
 
-fn Timetable.sequel_to_loss(self, name: Str, down: Size, turn: Turn) -> Sequel {
-  lost = @requests[name]
+fn Timetable.sequel_to_loss(self, try_id: TryId, down: Size, turn: Turn) -> Sequel {
+  lost = @requests[try_id]
   start = @loss(lost) else panic("it shouldn't have been lost")
 
   // A retry that's lost as it begins is followed before anything else happens, so the next try
   // takes over its turn.
-  is_lost_at_once = name.has('#') and start == lost.span.start
+  is_lost_at_once = try_id.number > 1 and start == lost.span.start
   Sequel {
     node: @node_after(down),
     start,
@@ -184,15 +184,13 @@ fn Timetable.sequel_to_loss(self, name: Str, down: Size, turn: Turn) -> Sequel {
   }
 }
 
-fn Timetable.add_try_after(edit self, name: Str, sequel: Sequel) {
-  (transaction, suffix) = name.cut('#')
-  number = suffix?.to_int() else 1
-  if number > @policy.retries { return }
+fn Timetable.add_try_after(edit self, try_id: TryId, sequel: Sequel) {
+  if try_id.number > @policy.retries { return }
 
-  previous = @requests[name]
+  previous = @requests[try_id]
   duration = previous.span.end.time - previous.span.start.time
   end = Instant { time: sequel.start.time + duration, turn: sequel.turn }
-  @requests["{transaction}#{number + 1}"] = Request {
+  @requests[TryId { ..try_id, number: try_id.number + 1 }] = Request {
     node: sequel.node,
     span: Span { start: sequel.start, end },
     statements: previous.statements,

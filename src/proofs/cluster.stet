@@ -5,8 +5,8 @@
 part of node
 
 pub type Step =
-  | begin(Transaction)
-  | submit(name: Text)
+  | begin(TryId, Transaction)
+  | submit(TryId)
   | receive(message: Size)
   | tick
   | crash
@@ -127,10 +127,10 @@ fn Cluster.take_step(edit self, id: Size, step: Step) {
 
   edit node = @nodes[id]
   match step {
-    :begin(request) => if not node.open.has(request.name) {
-      node.begin(request) catch _ {}
+    :begin(try_id, request) => if not node.open.has(try_id) {
+      node.begin(try_id, request) catch _ {}
     }
-    :submit(name) => _ = node.submit(name)
+    :submit(try_id) => _ = node.submit(try_id)
     :receive(index) => if @sent.get(index) is some(message) { node.receive(message) }
     :tick => node.tick()
     :crash => node.crash()

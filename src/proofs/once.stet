@@ -10,14 +10,14 @@ spec fn repeats_no_write(committed: [WriteSet]) -> Bool {
 }
 
 spec fn repeats_a_write(later: WriteSet, earlier: WriteSet) -> Bool {
-  later.transaction_id == earlier.transaction_id
+  later.try_id.transaction == earlier.try_id.transaction
     and any row: RowId { later.changes.has(row) and earlier.changes.has(row) }
 }
 
 // Whether its transaction had yet to take effect in those of these commits that the try saw.
 spec fn saw_no_effect(committed: [WriteSet], candidate: WriteSet) -> Bool {
   every index, commit in committed {
-    if index < candidate.snapshot and commit.transaction_id == candidate.transaction_id {
+    if index < candidate.snapshot and commit.try_id.transaction == candidate.try_id.transaction {
       commit.changes.is_empty()
     }
   }

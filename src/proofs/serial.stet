@@ -4,13 +4,15 @@ part of replica
 // A transaction begins on one copy, and is certified on one that has the same commits and any
 // number more. If it commits, then running it there instead would have passed every check, and made
 // the same changes.
-pub proof fn commits_are_serial(began: Replica, now: Replica, request: Transaction) {
+pub proof fn commits_are_serial(began: Replica, now: Replica, try_id: TryId, request: Transaction) {
   require began.certifier.committed.is_prefix_of(now.certifier.committed)
-  claim if began.begin(request) returns candidate and now.certifier.verdict(candidate) is :commit {
+  claim if began.begin(try_id, request) returns candidate
+      and now.certifier.verdict(candidate) is :commit {
     are_made_by(candidate.changes, request.statements, now.database)
   }
 
-  if began.begin(request) returns candidate and now.certifier.verdict(candidate) is :commit {
+  if began.begin(try_id, request) returns candidate
+      and now.certifier.verdict(candidate) is :commit {
     prove every statement in request.statements {
       now.database.store.rows.get(statement.row) == began.database.store.rows.get(statement.row)
     } by {

@@ -117,14 +117,8 @@ pub proof fn is_written_or_checked(
 }
 
 // All the tries of a transaction write the same rows, whatever copies they run on.
-pub proof fn tries_write_the_same_rows(
-  request: Transaction,
-  name: Text,
-  first: Database,
-  second: Database,
-) {
-  claim if request.run(first) returns earlier
-      and Transaction { ..request, name }.run(second) returns later {
+pub proof fn tries_write_the_same_rows(request: Transaction, first: Database, second: Database) {
+  claim if request.run(first) returns earlier and request.run(second) returns later {
     every row: RowId { earlier.has(row) == later.has(row) }
   }
 }

@@ -26,9 +26,9 @@ spec fn winners_of(candidates: [Submission<Entry>]) -> [WriteSet] {
 }
 
 spec fn is_right(ruling: Ruling, submission: Submission<Entry>, winners: [WriteSet]) -> Bool {
-  :certified(name, origin, snapshot, verdict) = ruling else return false
+  :certified(try_id, origin, snapshot, verdict) = ruling else return false
   :write_set(candidate) = submission.entry.value else return false
-  name == candidate.name
+  try_id == candidate.try_id
     and origin == submission.origin
     and snapshot == candidate.snapshot
     and match verdict {
