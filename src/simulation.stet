@@ -1,9 +1,10 @@
-// Plays a scenario on simulated nodes, in simulated time, until nothing is left to happen.
-import ./network { Millis, Network, Settings }
+// Plays a scenario on simulated nodes, in simulated time, until nothing is left to happen. Which
+// try follows which is up to tries.stet.
+import ./network { Network, Settings }
 import ./node { Message, Node, Ruling }
-import ./scenario { Activity, Scenario }
+import ./scenario { Activity, Scenario, Step }
 import ./transaction { Refusal, Transaction }
-import ./tries { RetryPolicy, Timeout, TryId }
+import ./tries { News, RetryPolicy, Timeout, Tries, Try, TryId, first_try }
 
 // How long nodes that a fault has left stuck go on resending and campaigning.
 const ticks_per_fault = 1000
@@ -34,6 +35,18 @@ pub fn Event.ending(self) -> (TryId, Ending)? {
   }
 }
 
+// The try that this event tells of, and what it tells.
+fn Event.news(self) -> (TryId, News)? {
+  match self {
+    :ruled(judge, :certified(try_id, origin, _, verdict)) if judge == origin =>
+      (try_id, if verdict is :commit { :committed } else { :aborted })
+    :refused(_, try_id, _, _) => (try_id, :refused)
+    :lost(_, try_id) => (try_id, :lost)
+    :timed_out(_, try_id, _) => (try_id, :timed_out)
+    else => none
+  }
+}
+
 type Task =
   | start(step: Size)
   | finish(step: Size)
@@ -53,10 +66,7 @@ fn is_sooner(a: Scheduled, b: Scheduled) -> Bool {
 
 type Cluster {
   transactions: [Transaction],
-  policy: RetryPolicy,
-  // The tries that another can follow, and how long they're open.
-  retriable: Map<TryId, Millis> = Map(),
-  awaited: Set<TryId> = Set(),  // The submitted tries that can still time out.
+  tries: Tries,
   nodes: List<Node>,
   outages: List<Size>,  // How many crashes each node is in, since they may overlap.
   network: Network,
@@ -71,7 +81,7 @@ type Cluster {
 pub fn run(plan: Scenario, settings: Settings, policy: RetryPolicy) -> Outcome uses nothing {
   var cluster = Cluster {
     transactions: plan.transactions,
-    policy,
+    tries: Tries.new(policy, plan.nodes),
     nodes: List.filled_by(plan.nodes, id => Node.new(id, plan.nodes)),
     outages: List.filled(plan.nodes, 0),
     network: Network.new(settings),
@@ -80,15 +90,12 @@ pub fn run(plan: Scenario, settings: Settings, policy: RetryPolicy) -> Outcome u
   for index, step in plan.steps {
     cluster.schedule(step.start, :start(index))
     cluster.schedule(step.start + step.duration, :finish(index))
-    if step.activity is :run(_, transaction) {
-      cluster.allow_retry(TryId { transaction, number: 1 }, step.duration)
-    }
   }
 
   while cluster.agenda.pop(is_sooner) is some(next) {
     cluster.now = next.time
     match take next.task {
-      :start(step) => cluster.start(plan.steps[step].activity)
+      :start(step) => cluster.start(plan.steps[step])
       :finish(step) => cluster.finish(plan.steps[step].activity)
       :submit_retry(id, try_id) => cluster.submit(id, try_id)
       :time_out(id, try_id, waited) => cluster.time_out(id, try_id, waited)
@@ -109,18 +116,29 @@ fn Cluster.schedule(edit self, time: Int, take task: Task) {
   @scheduled += 1
 }
 
-fn Cluster.record(edit self, take event: Event) { @records.push(Record { time: @now, event }) }
+// Records events that happen together, and only then begins the tries that follow from them. So a
+// retry's lines come after theirs, and none begins on a node that the same crash takes down.
+fn Cluster.record(edit self, events: [Event]) {
+  for event in events { @records.push(Record { time: @now, event }) }
+  for event in events {
+    (try_id, news) = event.news() else continue
+    next = @tries.hear(try_id, news) else continue
+    @begin(next)
+    @schedule(@now + next.duration, :submit_retry(next.node, next.id))
+  }
+}
 
 fn Cluster.is_up(self, id: Size) -> Bool { @outages[id] == 0 }
 
-fn Cluster.start(edit self, activity: Activity) {
-  if activity is not :run(_, _) { @ticks_since_fault = 0 }
-  match activity {
-    :run(id, transaction) => @begin(id, TryId { transaction, number: 1 })
+fn Cluster.start(edit self, step: Step) {
+  if step.activity is not :run(_, _) { @ticks_since_fault = 0 }
+  match step.activity {
+    :run(node, transaction) =>
+      @begin(Try { id: first_try(transaction), node, duration: step.duration })
     :crash(ids) => @crash(ids)
     :isolate(ids) => {
       @network.isolate(ids)
-      @record(:isolated(ids))
+      @record([:isolated(ids)])
     }
   }
 }
@@ -128,86 +146,54 @@ fn Cluster.start(edit self, activity: Activity) {
 fn Cluster.finish(edit self, activity: Activity) {
   if activity is not :run(_, _) { @ticks_since_fault = 0 }
   match activity {
-    :run(id, transaction) => @submit(id, TryId { transaction, number: 1 })
+    :run(id, transaction) => @submit(id, first_try(transaction))
     :crash(ids) => for id in ids {
       @outages[id] -= 1
       if not @is_up(id) { continue }
-      @record(:restarted(id))
+      @record([:restarted(id)])
       @advance(id)
     }
     :isolate(ids) => {
       @network.rejoin(ids)
-      @record(:rejoined(ids))
+      @record([:rejoined(ids)])
       @wind_clock()
     }
   }
 }
 
-fn Cluster.begin(edit self, id: Size, try_id: TryId) {
-  if not @is_up(id) {
-    @record(:lost(id, try_id))
-    return @move_on(id, try_id)
-  }
+fn Cluster.begin(edit self, begun: Try) {
+  Try { id, node, .. } = begun
+  @tries.wait_for(begun)
+  if not @is_up(node) { return @record([:lost(node, id)]) }
 
-  @nodes[id].begin(try_id, @transactions[try_id.transaction]) catch refusal {
-    @record(:refused(id, try_id, @nodes[id].replica.certifier.commits, refusal))
+  @nodes[node].begin(id, @transactions[id.transaction]) catch refusal {
+    @record([:refused(node, id, @nodes[node].replica.certifier.commits, refusal)])
   }
 }
 
 fn Cluster.submit(edit self, id: Size, try_id: TryId) {
   if not @nodes[id].submit(try_id) { return }
-  if @policy.timeout is some(limit) {
-    @awaited.add(try_id)
-    @schedule(@now + limit, :time_out(id, try_id, limit))
-  }
-
+  if @tries.policy.timeout is some(limit) { @schedule(@now + limit, :time_out(id, try_id, limit)) }
   @advance(id)
 }
 
-// The try stays submitted, and may yet commit. It's the nodes that keep the next one from taking
-// effect as well.
 fn Cluster.time_out(edit self, id: Size, try_id: TryId, waited: Timeout) {
-  if not @awaited.swap_remove(try_id) { return }
-  @record(:timed_out(id, try_id, waited))
-  @move_on(id, try_id)
+  if @tries.is_awaited(try_id) { @record([:timed_out(id, try_id, waited)]) }
 }
 
-// Follows a try that timed out or was lost with one on the next node. Only runs with a timeout do.
-fn Cluster.move_on(edit self, from: Size, try_id: TryId) {
-  if @policy.timeout is not none { @retry((from + 1) % @nodes.size, try_id) }
-}
-
-fn Cluster.allow_retry(edit self, try_id: TryId, duration: Millis) {
-  if try_id.number <= @policy.retries { @retriable[try_id] = duration }
-}
-
-// Begins the try after `previous` on this node, unless none is left or it has begun already.
-fn Cluster.retry(edit self, id: Size, previous: TryId) {
-  duration = @retriable.swap_remove(previous) else return
-  next = TryId { ..previous, number: previous.number + 1 }
-  @allow_retry(next, duration)
-  @begin(id, next)
-  @schedule(@now + duration, :submit_retry(id, next))
-}
-
-// All the nodes go down before any try moves on, so none begins on a node that's about to.
 fn Cluster.crash(edit self, ids: [Size]) {
-  var losses = List<(Size, TryId)>()
+  var events = List<Event>()
   for id in ids {
     if @is_up(id) {
-      @record(:crashed(id))
-      for try_id in @nodes[id].open.keys() {
-        @record(:lost(id, try_id))
-        losses.push((id, try_id))
-      }
-
+      events.push(:crashed(id))
+      for try_id, _ in @nodes[id].open { events.push(:lost(id, try_id)) }
       @nodes[id].crash()
     }
 
     @outages[id] += 1
   }
 
-  for (id, try_id) in losses { @move_on(id, try_id) }
+  @record(events)
 }
 
 fn Cluster.arrive(edit self, take message: Message) {
@@ -246,19 +232,11 @@ fn Cluster.is_stuck(self, id: Size, running: [Int]) -> Bool {
 
 fn Cluster.advance(edit self, id: Size) {
   output = @nodes[id].advance()
-  for ruling in output.rulings { @record(:ruled(id, ruling)) }
   for message in output.messages {
     for delay in @network.delays() { @schedule(@now + delay, :arrive(message)) }
   }
 
-  // The copy already has all these rulings, so a retry's line has to come after all of theirs.
-  for ruling in output.rulings {
-    if ruling is :certified(try_id, origin, _, verdict) and origin == id {
-      @awaited.swap_remove(try_id)
-      if verdict is not :commit { @retry(id, try_id) }
-    }
-  }
-
+  @record(output.rulings.map(ruling => Event.ruled(id, ruling)))
   @wind_clock()
 }
 
