@@ -2,7 +2,9 @@
 import ./audit { Breach }
 import ./certifier { Conflict, Verdict }
 import ./node { Ruling }
+import ./rows { Cell, RowId }
 import ./scenario { Scenario, node_name }
+import ./schema { Schema }
 import ./simulation { Ending, Event, Outcome }
 import ./transaction { Condition, Refusal }
 import ./tries { RetryPolicy, TryId }
@@ -87,20 +89,24 @@ fn refusal_text(plan: Scenario, try_id: TryId, refusal: Refusal) -> Text {
     :row_exists(row) => "{row} already exists"
     :no_such_row(row) => "{row} doesn't exist"
     :overflow(row) => "a number in {row} would overflow"
-    :unmet(row, condition, found) => {
-      has = plan.schema.condition_text(row.table, Condition {
-        ..condition,
-        comparison: :equal,
-        cell: found,
-      })
-
-      "{row} has {has}, which fails {plan.schema.condition_text(row.table, condition)}"
-    }
+    :unmet(row, condition, found) => unmet_text(plan.schema, row, condition, found)
     :breaks(:duplicate(value, row, holder)) => "{row} needs {value}, which is in {holder}"
     :breaks(:missing_parent(child, parent)) => "{child} refers to {parent}, which doesn't exist"
     :breaks(:has_child(parent, child)) => "{parent} is the parent of {child}"
     :already_committed => "{plan.transactions[try_id.transaction].name} has already committed"
   }
+}
+
+fn unmet_text(schema: Schema, row: RowId, condition: Condition, found: Cell) -> Text {
+  column = schema.tables[row.table][condition.column].name
+  "{row} has {column}={found}, which fails {column}{condition.comparison.symbol}{condition.cell}"
+}
+
+// Writes a row as an insert would give it.
+fn row_text(schema: Schema, id: RowId, row: [Cell]) -> Text {
+  var text = "{id}"
+  for at, column in schema.tables[id.table] { text.add(" {column.name}={row[at]}") }
+  text
 }
 
 // The rest describe the first node, so they're for a run that has passed its audit.
@@ -111,7 +117,7 @@ pub fn final_rows(plan: Scenario, outcome: Outcome) -> List<Text> {
 
   // Shorter keys come first, which puts numbers in order.
   rows.sort_by(entry => (entry.key.table[..], entry.key.key.size, entry.key.key[..]))
-  rows.map(entry => plan.schema.row_text(entry.key, entry.value))
+  rows.map(entry => row_text(plan.schema, entry.key, entry.value))
 }
 
 // A transaction counts by a try that committed, or else by its highest-numbered one. That needn't

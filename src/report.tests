@@ -1,5 +1,8 @@
 import ./network { Settings }
+import ./samples { user }
+import ./schema { shop }
 import ./simulation { Record }
+import ./statement_parser { parse_statement }
 import ./tries { without_timeout }
 
 fn ending_of(number: Size, ending: Ending) -> Record {
@@ -40,4 +43,21 @@ test "a breach names its try, or its transaction" {
     == "b#3 was due after an abort, a timeout or a loss, but never ended"
   expect breach_text(plan, :extra_try(third)) == "b#3 came after its transaction's last try"
   expect breach_text(plan, :took_effect_twice(1)) == "b took effect more than once"
+}
+
+test "a condition is read at its first symbol, and written back as it was" {
+  word = each(
+    "name=<a",
+    "name=YQ==",
+    "name!=a>=b",
+    "name=",
+    "email!=null",
+    "email=a!=b",
+    "credit<-1",
+    "credit<=0",
+    "credit>1",
+    "credit>=2",
+  )
+  expect parse_statement(shop(), "check users/1 {word}").action is :check([condition])
+    and unmet_text(shop(), user(1), condition, :null).ends_with("=null, which fails {word}")
 }

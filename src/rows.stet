@@ -20,6 +20,19 @@ pub type Cell =
   | unique(UniqueValue)  // No other row may have this cell.
   | reference(RowId)     // This parent has to exist.
 
+// A cell is shown as a scenario would give it.
+pub Cell is Shown {
+  fn text(self) -> Text {
+    match self {
+      :null => "null"
+      :text(text) => text
+      :number(number) => "{number}"
+      :unique(unique) => unique.value
+      :reference(parent) => parent.key
+    }
+  }
+}
+
 pub type Row = List<Cell>
 
 pub type Change = put(Row) | delete

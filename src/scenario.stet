@@ -1,6 +1,8 @@
 // A workload: the cluster, its tables, and what happens when. README.md describes the text form.
 import ./network { Millis }
-import ./schema { Mistake, Schema }
+import ./schema { Schema }
+import ./statement_parser { parse_statement }
+import ./syntax { Mistake, parse_name }
 import ./transaction { Transaction }
 
 const default_nodes = 3
@@ -117,12 +119,12 @@ fn Parser.read_step(edit self, line: Str) {
 
 // Returns its place among the transactions.
 fn Parser.read_transaction(edit self, word: Str, body: Str) -> Size {
-  name = schema.parse_name(word)
+  name = parse_name(word)
   if not @names.add(name) {
     fail Mistake { message: "there's already a transaction {name}" }
   }
 
-  statements = body.split(';').map(text => @schema.parse_statement(text))
+  statements = body.split(';').map(text => parse_statement(@schema, text))
   @transactions.push(Transaction { name, statements })
   @transactions.size - 1
 }

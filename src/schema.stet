@@ -1,25 +1,12 @@
-// A scenario's tables, and the statements that are written against them.
-import ./rows { Cell, RowId, UniqueValue }
-import ./transaction { Action, Assignment, Comparison, Condition, Statement }
+// A scenario's tables, and their columns.
+import ./syntax { Mistake, parse_name }
 
-const symbol_starts = ascii_set("=!<>")
+pub type Kind = text | number | unique | reference(parent_table: Text)
+pub data Column { name: Text, kind: Kind }
 
-pub data Mistake { message: Text }
-
-type Kind = text | number | unique | reference(parent_table: Text)
-data Column { name: Text, kind: Kind }
-
-pub type Schema { tables: Map<Text, List<Column>> }
+pub type Schema { pub readonly tables: Map<Text, List<Column>> }
 
 pub fn Schema.new() -> Schema { Schema { tables: Map() } }
-
-pub fn parse_name(word: Str) -> Text {
-  if word.is_empty() or not word.bytes.all(c => c.is_letter() or c.is_digit() or c == '_') {
-    fail Mistake { message: "'{word}' isn't a name of letters, digits and underscores" }
-  }
-
-  word
-}
 
 // Each column is NAME, NAME:number, NAME:unique or NAME->TABLE.
 pub fn Schema.declare(edit self, table: Str, words: [Str]) {
@@ -55,117 +42,4 @@ fn parse_column(word: Str) -> Column {
   }
 
   Column { name: parse_name(name), kind }
-}
-
-// Reads a statement such as "update users/1 name=Ann credit+=5".
-pub fn Schema.parse_statement(self, text: Str) -> Statement {
-  words = text.words().list()
-  [verb, target, ..] = words
-    else fail Mistake { message: "expected a statement, as in 'delete users/1'" }
-  (table, after) = target.cut('/')
-  key = after else ""
-  if key == "" or key == "null" {
-    fail Mistake { message: "'{target}' isn't a row, as in users/1" }
-  }
-
-  columns = @tables.get(table) else fail Mistake { message: "no table '{table}' is declared above" }
-
-  rest = words[2..]
-  action: Action = match verb {
-    "check" => :check(rest.map(word => parse_condition(table, columns, word)))
-    "absent" if rest.is_empty() => :absent
-    "absent" => fail Mistake { message: "an absent takes no conditions" }
-    else => parse_write(verb, columns, rest.map(word => parse_assignment(table, columns, word)))
-  }
-
-  Statement { row: RowId { table, key }, action }
-}
-
-fn parse_write(verb: Str, columns: [Column], take assignments: List<Assignment>) -> Action {
-  match verb {
-    "insert" => {
-      var row =
-        columns.map(column => if column.kind is :number { Cell.number(0) } else { Cell.null })
-      for assignment in assignments {
-        :set(column, cell) = assignment else fail Mistake { message: "an insert can't use +=" }
-        row[column] = cell
-      }
-
-      :insert(row)
-    }
-    "update" => :update(assignments)
-    "delete" if assignments.is_empty() => :delete
-    "delete" => fail Mistake { message: "a delete takes no values" }
-    else => fail Mistake { message: "'{verb}' isn't insert, update, delete, check or absent" }
-  }
-}
-
-fn parse_assignment(table: Str, columns: [Column], word: Str) -> Assignment {
-  (left, some(value)) = word.cut('=') else fail Mistake { message: "'{word}' isn't COLUMN=VALUE" }
-  name = left.trim_suffix("+")
-  at = find_column(table, columns, name)
-  if name == left { return :set(at, parse_cell(table, columns[at], value)) }
-  if columns[at].kind is not :number { fail Mistake { message: "+= needs a number column" } }
-  :add(at, parse_number(value))
-}
-
-// The first symbol ends the column's name, so a value may have more of them.
-fn parse_condition(table: Str, columns: [Column], word: Str) -> Condition {
-  name = word[..word.find_in(symbol_starts) else word.size]
-  rest = word[name.size..]
-  comparison = Comparison.all.first_where(known => rest.starts_with(known.symbol))
-    else fail Mistake { message: "'{word}' isn't a condition, as in stock>=1" }
-  at = find_column(table, columns, name)
-  if comparison.needs_number and columns[at].kind is not :number {
-    fail Mistake { message: "{comparison.symbol} needs a number column" }
-  }
-
-  cell = parse_cell(table, columns[at], rest[comparison.symbol.size..])
-  Condition { column: at, comparison, cell }
-}
-
-fn find_column(table: Str, columns: [Column], name: Str) -> Size {
-  columns.find_where(column => column.name == name)
-    else fail Mistake { message: "{table} has no column '{name}'" }
-}
-
-fn parse_cell(table: Str, column: Column, value: Str) -> Cell {
-  match column.kind {
-    :number => :number(parse_number(value))
-    _ if value == "null" => :null
-    // Otherwise `state!==paid` would compare with "=paid", and pass.
-    _ if value.starts_with("=") => fail Mistake {
-      message: "the value '{value}' can't begin with =",
-    }
-    :text => :text(value)
-    :unique => :unique(UniqueValue { table, column: column.name, value })
-    :reference(parent) => :reference(RowId { table: parent, key: value })
-  }
-}
-
-fn parse_number(word: Str) -> Int {
-  word.to_int() else fail Mistake { message: "'{word}' isn't a whole number that fits in 64 bits" }
-}
-
-// Writes a row as an insert would give it.
-pub fn Schema.row_text(self, id: RowId, row: [Cell]) -> Text {
-  var text = "{id}"
-  for at, column in @tables[id.table] { text.add(" {column.name}={cell_text(row[at])}") }
-  text
-}
-
-// Writes a condition as a check would give it.
-pub fn Schema.condition_text(self, table: Str, condition: Condition) -> Text {
-  name = @tables[table][condition.column].name
-  "{name}{condition.comparison.symbol}{cell_text(condition.cell)}"
-}
-
-fn cell_text(cell: Cell) -> Text {
-  match cell {
-    :null => "null"
-    :text(text) => text
-    :number(number) => "{number}"
-    :unique(unique) => unique.value
-    :reference(parent) => parent.key
-  }
 }
