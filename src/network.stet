@@ -1,20 +1,19 @@
-// A simulated network that delays, reorders, loses and repeats messages, and can be partitioned.
+// A simulated network that delays, reorders, drops and repeats messages, and can be partitioned.
 import random
+import ./millis { max_millis }
 
 pub data Settings { seed: Int = 1, max_delay: Delay = 10, loss: Loss = 0, repeats: Percent = 0 }
 
-// A time in milliseconds. With 32 bits, the simulation can add them up freely.
-pub type Millis = Int where 0 <= it <= 4_294_967_295
-pub type Delay = Int where 1 <= it <= 4_294_967_295
+pub type Delay = Int where 1 <= it <= max_millis
 pub type Percent = Int where 0 <= it <= 100
-pub type Loss = Int where 0 <= it <= 99  // A run would never end if everything were lost.
+pub type Loss = Int where 0 <= it <= 99  // A run would never end if everything were dropped.
 
 pub type Network {
   pub readonly settings: Settings,
   rng: random.Rng,
   islands: List<List<Size>> = [],  // Each is a group of nodes that's cut off from the rest.
   pub readonly sent: Size = 0,
-  pub readonly lost: Size = 0,
+  pub readonly dropped: Size = 0,
 }
 
 pub fn Network.new(settings: Settings) -> Network {
@@ -41,9 +40,9 @@ pub fn Network.connects(self, a: Size, b: Size) -> Bool {
 
 // Whether a copy that's due now gets through.
 pub fn Network.delivers(edit self, from: Size, to: Size) -> Bool {
-  is_lost = not @connects(from, to) or @happens(@settings.loss)
-  if is_lost { @lost += 1 }
-  not is_lost
+  is_dropped = not @connects(from, to) or @happens(@settings.loss)
+  if is_dropped { @dropped += 1 }
+  not is_dropped
 }
 
 fn Network.happens(edit self, chance: Percent) -> Bool { @rng.below(100) < chance }

@@ -7,10 +7,10 @@ test "a partition cuts both ways, until the last one that overlaps it ends" {
   expect not network.delivers(0, 2) and not network.delivers(2, 0)
   network.rejoin([0, 1])
   expect network.delivers(0, 2)
-  expect network.lost == 2
+  expect network.dropped == 2
 }
 
-test "messages are delayed, repeated and lost as the settings say" {
+test "messages are delayed, repeated and dropped as the settings say" {
   var network = Network.new(Settings { max_delay: 3, loss: 20, repeats: 50 }), delays = Set<Int>()
   for _ in 0..1000 {
     delays.extend(network.delays())
@@ -19,5 +19,5 @@ test "messages are delayed, repeated and lost as the settings say" {
 
   expect delays == Set.of([1, 2, 3])
   expect 1450 < network.sent < 1550
-  expect 160 < network.lost < 240
+  expect 160 < network.dropped < 240
 }

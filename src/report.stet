@@ -150,7 +150,7 @@ pub fn summary(outcome: Outcome, policy: RetryPolicy) -> List<Text> {
   }
 
   lines + [
-    "The network dropped {outcome.network.lost} of {outcome.network.sent} messages.",
+    "The network dropped {outcome.network.dropped} of {outcome.network.sent} messages.",
     "Every node reached the same verdicts, and has the same rows.",
   ]
 }

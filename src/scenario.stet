@@ -1,5 +1,5 @@
 // A workload: the cluster, its tables, and what happens when. README.md describes the text form.
-import ./network { Millis }
+import ./millis { Millis, max_millis }
 import ./schema { Schema }
 import ./statement_parser { parse_statement }
 import ./syntax { Mistake, parse_name }
@@ -142,6 +142,6 @@ fn Parser.parse_node(self, word: Str) -> Size {
 }
 
 fn parse_millis(word: Str) -> Millis {
-  if word.to_int() is some(number) and Millis.of(number) is some(millis) { return millis }
-  fail Mistake { message: "'{word}' isn't a number of milliseconds from 0 to 4294967295" }
+  if word.to_int() is some(number) and Millis.of(number) is some(time) { return time }
+  fail Mistake { message: "'{word}' isn't a number of milliseconds from 0 to {max_millis}" }
 }

@@ -3,7 +3,7 @@
 // A try is one run of a transaction's statements, on one node. A transaction waits on one try at a
 // time. One that it has given up on may still commit, and it's the nodes that keep a later try from
 // taking effect as well.
-import ./network { Millis }
+import ./millis { Millis, max_millis }
 
 // `transaction` is a place among the scenario's transactions. Its tries count from 1.
 pub data TryId { transaction: Size, number: Size }
@@ -12,7 +12,7 @@ pub data TryId { transaction: Size, number: Size }
 pub data Try { id: TryId, node: Size, duration: Millis }
 
 pub type Retries = Int where 0 <= it <= 100
-pub type Timeout = Int where 1 <= it <= 4_294_967_295  // In milliseconds.
+pub type Timeout = Int where 1 <= it <= max_millis
 
 // How many more tries a transaction may have after its first, and how long each waits for its own
 // node's verdict once it's submitted.
