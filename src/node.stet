@@ -54,10 +54,14 @@ pub type Node {
   }
   claim keeps_horizons(@stream.submitted)
   // No try that's open or submitted began after its transaction had taken effect here.
-  claim every _, write_set in @open { began_unapplied(@replica.certifier.committed, write_set) }
+  claim every _, write_set in @open {
+    write_set.snapshot <= @replica.certifier.commits
+      and not had_taken_effect(@replica.certifier.committed, write_set)
+  }
   claim every submission in @stream.submitted {
     if submission.entry.value is :write_set(write_set) {
-      began_unapplied(@replica.certifier.committed, write_set)
+      write_set.snapshot <= @replica.certifier.commits
+        and not had_taken_effect(@replica.certifier.committed, write_set)
     }
   }
   // A write set only gets into the stream by being begun and then submitted.

@@ -14,9 +14,9 @@ pub type Replica {
   pub readonly certifier: Certifier,
   // For each node, the oldest snapshot that it has said it may still submit.
   pub readonly horizons: List<Size>,
-  // Whether each transaction has changed rows, by id. It's never pruned, since a retry may come at
+  // Whether each transaction has taken effect. It's never pruned, since a retry may come at
   // any time.
-  applied: List<Bool> = [],
+  taken_effect: List<Bool> = [],
 }
   // Nothing is pruned until every node is past it.
   claim every horizon in @horizons { @certifier.floor <= horizon }
@@ -24,12 +24,13 @@ pub type Replica {
     @database.store.rows.get(id) == row_left_by(@certifier.committed, id)
   }
   claim every id: Size {
-    (@applied.get(id) == true) == has_taken_effect(@certifier.committed, id)
+    (@taken_effect.get(id) == true) == has_taken_effect(@certifier.committed, id)
   }
 
-pub spec fn has_taken_effect(committed: [WriteSet], id: Int) -> Bool {
+// A transaction takes effect when one of its tries commits a change to any row.
+pub spec fn has_taken_effect(committed: [WriteSet], transaction: Int) -> Bool {
   any commit in committed {
-    commit.try_id.transaction == id and not commit.changes.is_empty()
+    commit.try_id.transaction == transaction and not commit.changes.is_empty()
   }
 }
 
@@ -57,7 +58,7 @@ pub fn Replica.begin(self, try_id: TryId, request: Transaction) -> WriteSet {
   claim if succeeds { result.snapshot == @certifier.commits and @is_safe(result) }
 
   // This comes first, since the statements may fail on what their own transaction did.
-  if @applied.get(try_id.transaction) == true { fail Refusal.already_committed }
+  if @taken_effect.get(try_id.transaction) == true { fail Refusal.already_committed }
 
   changes = request.run(@database)
   WriteSet { try_id, snapshot: @certifier.commits, changes, checked: request.checked_rows() }
@@ -90,8 +91,8 @@ pub fn Replica.certify(edit self, candidate: WriteSet) -> Verdict uses nothing {
   @database.commit(candidate.changes)
   @certifier.record(candidate)
   if not candidate.changes.is_empty() {
-    @applied.grow_to(candidate.try_id.transaction + 1, false)
-    @applied[candidate.try_id.transaction] = true
+    @taken_effect.grow_to(candidate.try_id.transaction + 1, false)
+    @taken_effect[candidate.try_id.transaction] = true
   }
 
   prove every other: WriteSet {

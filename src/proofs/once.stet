@@ -14,17 +14,9 @@ spec fn repeats_a_write(later: WriteSet, earlier: WriteSet) -> Bool {
     and any row: RowId { later.changes.has(row) and earlier.changes.has(row) }
 }
 
-// Whether its transaction had yet to take effect in those of these commits that the try saw.
-spec fn saw_no_effect(committed: [WriteSet], candidate: WriteSet) -> Bool {
-  every index, commit in committed {
-    if index < candidate.snapshot and commit.try_id.transaction == candidate.try_id.transaction {
-      commit.changes.is_empty()
-    }
-  }
-}
-
-spec fn began_unapplied(committed: [WriteSet], candidate: WriteSet) -> Bool {
-  candidate.snapshot <= committed.size and saw_no_effect(committed, candidate)
+// Whether the try's transaction had taken effect in those of these commits that the try saw.
+spec fn had_taken_effect(committed: [WriteSet], candidate: WriteSet) -> Bool {
+  has_taken_effect(committed.first_items(candidate.snapshot), candidate.try_id.transaction)
 }
 
 proof fn takes_effect_once(cluster: Cluster, id: Size) {
@@ -34,20 +26,20 @@ proof fn takes_effect_once(cluster: Cluster, id: Size) {
   node = cluster.nodes[id]
   prove every at, submission in node.stream.order {
     if submission.entry.value is :write_set(candidate) {
-      saw_no_effect(node.trail[at].replica.certifier.committed, candidate)
+      not had_taken_effect(node.trail[at].replica.certifier.committed, candidate)
     }
   } by {
-    origin_saw_no_effect(cluster, id, at)
+    began_before_taking_effect(cluster, id, at)
   }
 
   no_step_repeats_a_write(node.trail, node.stream.order, node.stream.order.size)
 }
 
 // What a try saw on its own node holds for any other, since they have the same commits.
-proof fn origin_saw_no_effect(cluster: Cluster, id: Size, at: Int) {
+proof fn began_before_taking_effect(cluster: Cluster, id: Size, at: Int) {
   require cluster.is_sound(), id < cluster.nodes.size, 0 <= at < cluster.nodes[id].stream.order.size
   claim if cluster.nodes[id].stream.order[at].entry.value is :write_set(candidate) {
-    saw_no_effect(cluster.nodes[id].trail[at].replica.certifier.committed, candidate)
+    not had_taken_effect(cluster.nodes[id].trail[at].replica.certifier.committed, candidate)
   }
 
   stream.delivers_what_was_submitted(cluster.mesh(), id)
@@ -85,7 +77,7 @@ proof fn no_step_repeats_a_write(trail: [Stage], order: [Submission<Entry>], rea
   require is_trail(trail, order), trail[0].is_start(), 0 <= read <= order.size
   require every at, submission in order {
     if submission.entry.value is :write_set(candidate) {
-      saw_no_effect(trail[at].replica.certifier.committed, candidate)
+      not had_taken_effect(trail[at].replica.certifier.committed, candidate)
     }
   }
 
@@ -102,6 +94,6 @@ proof fn no_step_repeats_a_write(trail: [Stage], order: [Submission<Entry>], rea
 }
 
 proof fn winner_repeats_no_write(committed: [WriteSet], candidate: WriteSet) {
-  require repeats_no_write(committed), saw_no_effect(committed, candidate)
+  require repeats_no_write(committed), not had_taken_effect(committed, candidate)
   claim if is_unopposed(committed, candidate) { repeats_no_write(committed + [candidate]) }
 }
