@@ -2,10 +2,11 @@
 // requests, messages and ticks, and calls `advance` after each to see what comes of it.
 import ./certifier { Verdict, WriteSet, is_real, is_stale, is_unopposed }
 import ./conflicts
+import ./database { Database }
 import ./replica { Replica, has_taken_effect }
-import ./rows { RowId }
+import ./rows { Changes, RowId }
 import ./stream { Mesh, Stream, Submission }
-import ./transaction { Transaction, are_made_by, is_deserved, rows_checked_by }
+import ./transaction { Statement, Transaction, are_made_by, is_deserved, rows_checked_by }
 import ./tries { TryId }
 
 part proofs/cluster, proofs/rulings, proofs/horizons, proofs/verdicts, proofs/once

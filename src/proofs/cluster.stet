@@ -1,7 +1,8 @@
 // The proof of the rules that are about all the nodes together.
 //
 // It runs the real Nodes under an adversary, who picks every step, and may hand any message that
-// was ever sent to any node, at any time and any number of times.
+// was ever sent to any node, at any time and any number of times. The names in quotes are those
+// that README.md gives the rules.
 part of node
 
 pub type Step =
@@ -33,7 +34,8 @@ spec fn Cluster.is_sound(self) -> Bool {
 pub fn cluster_after(size: Size, steps: [(Size, Step)]) -> Cluster {
   claim result.nodes.size == size and result.rulings.size == size
 
-  // Every node reaches the same rulings. Two that have read as far have the same rows and history.
+  // "The same verdicts": every node reaches the same rulings. Two that have read as far have the
+  // same rows and history.
   claim every a in 0..size {
     every b in 0..size {
       (first, second) = (result.nodes[a], result.nodes[b])
@@ -53,7 +55,7 @@ pub fn cluster_after(size: Size, steps: [(Size, Step)]) -> Cluster {
     }
   }
 
-  // History is never pruned before a transaction that needs it has its verdict.
+  // "Pruning is safe": no history is pruned before a try that needs it has its verdict.
   claim every id in 0..size {
     every ruling in result.rulings[id] { ruling is not :certified(_, _, _, :too_old) }
   } by {
@@ -62,7 +64,8 @@ pub fn cluster_after(size: Size, steps: [(Size, Step)]) -> Cluster {
     nothing_is_too_old(node.trail, node.stream.order, node.stream.order.size)
   }
 
-  // Each write set gets one verdict, which is what it would get if nothing were ever pruned.
+  // "The earlier one wins" and "An abort gives a true reason": each write set gets one verdict,
+  // which is what it would get if nothing were ever pruned.
   claim every id in 0..size {
     node = result.nodes[id]
     candidates = node.stream.order.filter(is_write_set)
@@ -74,15 +77,15 @@ pub fn cluster_after(size: Size, steps: [(Size, Step)]) -> Cluster {
     verdicts_are_right(node.trail, node.stream.order, node.stream.order.size)
   }
 
-  // However many tries a transaction has, wherever and whenever they begin, no row is written by
-  // two of them.
+  // Half of "At most once": however many tries a transaction has, wherever and whenever they begin,
+  // no row is written by two of them. `takes_effect_at_most_once` adds the other half.
   claim every id in 0..size {
     repeats_no_write(result.nodes[id].replica.certifier.committed)
   } by {
-    takes_effect_once(result, id)
+    no_write_is_repeated(result, id)
   }
 
-  // Every node delivers the same order, though some may have got further than others.
+  // "The same verdicts" too: every node delivers the same order, though some may be behind.
   claim every a in 0..size {
     every b in 0..size {
       (first, second) = (result.nodes[a].stream.order, result.nodes[b].stream.order)
@@ -92,7 +95,8 @@ pub fn cluster_after(size: Size, steps: [(Size, Step)]) -> Cluster {
     stream.delivers_one_order(result.mesh(), a, b)
   }
 
-  // It has each node's submissions once and in order, and none without a majority's votes.
+  // "Once, and in order" and "No verdict without a majority": that order has each node's
+  // submissions once and in order, and none without a majority's votes.
   claim every id in 0..size {
     order = result.nodes[id].stream.order
     stream.is_numbered(order) and every submission in order {

@@ -1,7 +1,48 @@
-// The proof that a transaction takes effect at most once. Of two tries that write a row, the later
-// in the order either began after the earlier had committed, and so was refused, or is concurrent
-// with it, and so is aborted.
+// The proof that a transaction takes effect at most once. It has two halves, which
+// `takes_effect_at_most_once` joins:
+//
+// - All of a transaction's tries write the same rows, which is `tries_write_the_same_rows`.
+// - No row is written by two of them, which `cluster_after` claims and the rest of this file
+//   proves. The later of two that write a row either began after the earlier had committed, and so
+//   was refused, or is concurrent with it, and so is aborted.
 part of node
+
+// Two tries of a transaction only both commit if neither changes a row. `cluster_after` claims the
+// first requirement, and `Node.begin` the last, so long as both tries are given these statements.
+pub proof fn takes_effect_at_most_once(
+  committed: [WriteSet],
+  early: Size,
+  late: Size,
+  statements: [Statement],
+  first: Database,
+  second: Database,
+) {
+  require repeats_no_write(committed), early < late < committed.size
+  require committed[early].try_id.transaction == committed[late].try_id.transaction
+  require are_made_by(committed[early].changes, statements, first)
+    and are_made_by(committed[late].changes, statements, second)
+  claim committed[early].changes.is_empty() and committed[late].changes.is_empty()
+
+  tries_write_the_same_rows(
+    committed[early].changes,
+    committed[late].changes,
+    statements,
+    first,
+    second,
+  )
+}
+
+// The same statements write the same rows, whatever copies they run on.
+pub proof fn tries_write_the_same_rows(
+  earlier: Changes,
+  later: Changes,
+  statements: [Statement],
+  first: Database,
+  second: Database,
+) {
+  require are_made_by(earlier, statements, first), are_made_by(later, statements, second)
+  claim every row: RowId { earlier.has(row) == later.has(row) }
+}
 
 spec fn repeats_no_write(committed: [WriteSet]) -> Bool {
   every late in 0..committed.size {
@@ -19,7 +60,7 @@ spec fn had_taken_effect(committed: [WriteSet], candidate: WriteSet) -> Bool {
   has_taken_effect(committed.first_items(candidate.snapshot), candidate.try_id.transaction)
 }
 
-proof fn takes_effect_once(cluster: Cluster, id: Size) {
+proof fn no_write_is_repeated(cluster: Cluster, id: Size) {
   require cluster.is_sound(), id < cluster.nodes.size
   claim repeats_no_write(cluster.nodes[id].replica.certifier.committed)
 

@@ -116,13 +116,6 @@ pub proof fn is_written_or_checked(
   claim changes.has(statement.row) or rows_checked_by(statements).has(statement.row)
 }
 
-// All the tries of a transaction write the same rows, whatever copies they run on.
-pub proof fn tries_write_the_same_rows(request: Transaction, first: Database, second: Database) {
-  claim if request.run(first) returns earlier and request.run(second) returns later {
-    every row: RowId { earlier.has(row) == later.has(row) }
-  }
-}
-
 // Statements do the same on any two copies that agree on the rows that they name.
 pub proof fn other_rows_are_ignored(
   changes: Changes,
