@@ -5,7 +5,7 @@
 // leader is an "accept", and from anyone else an "accepted". So a lost message needs no special
 // retry, since the next status says all that it did.
 
-part proofs/agreement
+part proofs/agreement, proofs/members
 
 // Ballot b is led by member b % size.
 pub type Ballot = Size
