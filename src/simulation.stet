@@ -118,7 +118,7 @@ fn Cluster.schedule(edit self, time: Int, take task: Task) {
 
 // Records events that happen together, and only then begins the tries that follow from them. So a
 // retry's lines come after theirs, and none begins on a node that the same crash takes down.
-fn Cluster.record(edit self, events: [Event]) {
+fn Cluster.announce(edit self, events: [Event]) {
   for event in events { @records.push(Record { time: @now, event }) }
   for event in events {
     (try_id, news) = event.news() else continue
@@ -138,7 +138,7 @@ fn Cluster.start(edit self, step: Step) {
     :crash(ids) => @crash(ids)
     :isolate(ids) => {
       @network.isolate(ids)
-      @record([:isolated(ids)])
+      @announce([:isolated(ids)])
     }
   }
 }
@@ -150,12 +150,12 @@ fn Cluster.finish(edit self, activity: Activity) {
     :crash(ids) => for id in ids {
       @outages[id] -= 1
       if not @is_up(id) { continue }
-      @record([:restarted(id)])
+      @announce([:restarted(id)])
       @advance(id)
     }
     :isolate(ids) => {
       @network.rejoin(ids)
-      @record([:rejoined(ids)])
+      @announce([:rejoined(ids)])
       @wind_clock()
     }
   }
@@ -164,10 +164,10 @@ fn Cluster.finish(edit self, activity: Activity) {
 fn Cluster.begin(edit self, begun: Try) {
   Try { id, node, .. } = begun
   @tries.wait_for(begun)
-  if not @is_up(node) { return @record([:lost(node, id)]) }
+  if not @is_up(node) { return @announce([:lost(node, id)]) }
 
   @nodes[node].begin(id, @transactions[id.transaction]) catch refusal {
-    @record([:refused(node, id, @nodes[node].replica.certifier.commits, refusal)])
+    @announce([:refused(node, id, @nodes[node].replica.certifier.commits, refusal)])
   }
 }
 
@@ -178,7 +178,7 @@ fn Cluster.submit(edit self, id: Size, try_id: TryId) {
 }
 
 fn Cluster.time_out(edit self, id: Size, try_id: TryId, waited: Timeout) {
-  if @tries.is_awaited(try_id) { @record([:timed_out(id, try_id, waited)]) }
+  if @tries.is_awaited(try_id) { @announce([:timed_out(id, try_id, waited)]) }
 }
 
 fn Cluster.crash(edit self, ids: [Size]) {
@@ -193,7 +193,7 @@ fn Cluster.crash(edit self, ids: [Size]) {
     @outages[id] += 1
   }
 
-  @record(events)
+  @announce(events)
 }
 
 fn Cluster.arrive(edit self, take message: Message) {
@@ -236,7 +236,7 @@ fn Cluster.advance(edit self, id: Size) {
     for delay in @network.delays() { @schedule(@now + delay, :arrive(message)) }
   }
 
-  @record(output.rulings.map(ruling => Event.ruled(id, ruling)))
+  @announce(output.rulings.map(ruling => Event.ruled(id, ruling)))
   @wind_clock()
 }
 
