@@ -3,8 +3,28 @@ import server/scenarios
 import ./command/harness { expect_excerpt, expect_output, output_of, shop, shop_output }
 import ./tries { one_try }
 
+const readme: Str = embed "../README.md"
+const last_pen: Str = embed "../examples/last_pen.txt"
+const silent_node: Str = embed "../examples/silent_node.txt"
+
+// Whether README.md shows this text, whole, as an indented block.
+fn is_in_readme(text: Str) -> Bool {
+  block = text.lines().map(line => if line.is_empty() { Text("") } else { "    {line}" }).join("\n")
+  readme.contains(":\n\n{block}\n\n")
+}
+
 test "the example prints what examples/shop.out shows" with scenarios {
   expect output_of("run shop.txt --rows") == shop_output
+}
+
+test "README.md's scenarios run as it shows" with scenarios {
+  (file, script, options) = each(
+    ("last_pen.txt", last_pen, "--rows"),
+    ("silent_node.txt", silent_node, "--timeout 200 --retries 3 --rows"),
+  )
+  expect is_in_readme(script)
+  expect is_in_readme("out/certify run examples/{file} {options}")
+  expect is_in_readme(output_of("run {options}", script))
 }
 
 test "an empty scenario runs, and --rows says that there are none" with scenarios {
