@@ -24,63 +24,62 @@ Each try counts as a transaction in 1 to 7.
     or waits on one node for longer than the timeout.
 
 ## Other rules
-- A transaction runs all its statements at the moment that it begins. Constraints are checked after
-  the last one.
-- A row counts as written even if the transaction leaves it as it was.
+These are the rules that neither SPEC.md nor README.md gives.
+
+### Scenarios
+- A line without `for` lasts 0 ms. Lines with the same time happen in the order that they're
+  written. Times and delays go up to 4,294,967,295 ms.
+- A table can refer to itself, or to one that's declared above it.
+- A column that an insert leaves out is `null`, or 0 if it's a number. Nulls are never duplicates
+  and need no parent. A number can't be null or be compared with it, and `null` can't be a key.
+- Keys and values have no spaces or semicolons, and are compared exactly, so `Ann` isn't `ann`. A
+  key may begin with `=`, but then no row can refer to it.
+- A `#` only starts a comment at the start of a line. CRs at the very end of a line or of the file
+  are ignored, but one that only spaces follow is bad input.
+
+### Transactions and conflicts
+- A try runs all its statements at the moment that it begins. Constraints are checked after the last
+  one, so deleting a parent is refused unless the same transaction deletes or moves its children.
+- A row counts as written even if the transaction leaves it as it was, and deleting it and inserting
+  it again counts as an update.
 - Referring to a parent conflicts only with deleting it, and not with updating it or with another
-  child. Deleting a row and inserting it again in one transaction counts as an update.
-- Reads conflict only through `check` and `absent`. A transaction is aborted if a row that it checked
-  was written after it began, even if the check would still pass.
-- An abort gives a conflict over a write, a unique value or a parent before one over a check. Among
-  checks, it gives the first in the statements whose row was written.
-- An abort names the latest commit to touch that row or value. So "written first by b" means that b
-  came before the loser, though a may have come before b.
-- A check adds no history entry. A transaction that only checks is ordered and counted as any other.
-- A failed condition is printed with its number in plain form, so `n>=+01` reads `n>=1`.
-- Deleting a parent doesn't delete its children. It's refused unless the same transaction deletes or
-  moves them.
-- An aborted try can't make another one abort. With `--retries`, the next begins when its own node
-  reaches the abort, which may be later than the abort's line. A refusal starts no further try, and
-  nor does a commit.
-- A retry sees all the verdicts that its node reached together with the abort. It's submitted after
-  any lines that are due in the same millisecond, so a crash then loses it.
-- A try times out if its own node has no verdict `--timeout` ms after it was submitted, even if that
-  node is down, it has no tries left, or another node's verdict is already printed. It stays
-  submitted, and may still commit. If it's aborted, that starts no further try.
-- After a timeout, or a loss in a run with `--timeout`, the next try begins at once on the next node,
-  and draws on `--retries` too. A loss prints no timeout line. If every node is down, all the tries
-  are lost in that millisecond.
-- A `crash` line first takes down all its nodes and prints its losses. Those tries then move on in
-  that order, and each goes past any nodes that are down before the next one moves.
-- Timeouts come last in their millisecond, in the order that the tries were submitted. So a verdict
-  then is in time, and the next try meets that millisecond's commits, crashes and restarts.
+  child.
+- Reads conflict only through `check` and `absent`, and then even if the check would still pass. A
+  transaction that only checks is ordered and counted as any other.
+
+### Retries, timeouts and losses
+- A retry after an abort sees all the verdicts that its node reached together with that abort. Any
+  retry is submitted after the lines that are due in the same millisecond, so a crash then loses it.
+- A try times out even if its node is down, it has no tries left, or another node's verdict is
+  already printed. Timeouts come last in their millisecond, in the order that the tries were
+  submitted. So a verdict then is in time, and the next try meets that millisecond's commits,
+  crashes and restarts.
+- A `crash` line first takes down all its nodes and prints its losses, with no timeout lines. Tries
+  that move on do so in that order, and each goes past any nodes that are down before the next one
+  moves. If every node is down, all of a transaction's tries are lost in that millisecond.
 - A node that hasn't reached an earlier try's commit can't know of it. There a retry may be refused
   for its statements, or run and be aborted for writing the same rows.
-- Each node remembers which transactions have changed its rows. That survives a crash, is never
-  pruned, and isn't counted in a prune line.
-- A transaction counts as committed if any try did, and otherwise by its highest-numbered try.
-- A node that stays away is never evicted. The others go on committing, but keep the history that it
-  may still need.
-- A node that's cut off from the majority still accepts writes. They wait for their verdicts.
+
+### Faults
+- A crash keeps a node's votes, log, rows, history and submitted transactions, and its record of
+  which transactions have taken effect. That record is never pruned.
+- A node that's cut off from the majority still accepts writes, which wait for their verdicts. One
+  that stays away is never evicted. The others go on committing, but keep the history that it may
+  still need.
 - A partition drops the messages that are due across it while it lasts, whenever they were sent.
-- Messages sent before their node crashed still arrive. Those due at a crashed node don't, but the
+  Messages sent before their node crashed still arrive. Those due at a crashed node don't, but the
   crash doesn't add them to the count of dropped messages.
-- A crash keeps a node's votes, log, rows, history and submitted transactions.
 - Every crash and partition ends, and a run goes on until every node has every verdict. So `--loss`
   stops at 99.
 - Nodes stop sending while there's nothing to do. Those that a fault leaves stuck keep trying for
   1,000 times `--delay`, and then wait for something to change. The count of messages has just those
   that were sent.
-- A line without `for` lasts 0 ms. Lines with the same time happen in the order that they're written.
-  Times and delays go up to 4,294,967,295 ms.
-- A verdict is printed at the time that the first node reaches it, unless `--each-node` is given.
-- A prune line counts history entries: one for each row written, row deleted, unique value stored and
-  parent referred to.
-- A column that an insert leaves out is `null`, or 0 if it's a number. Nulls are never duplicates and
-  need no parent. A number can't be null or be compared with it, and `null` can't be a key.
-- Keys and values have no spaces or semicolons, and are compared exactly, so `Ann` isn't `ann`.
-- A key may begin with `=`, though a value can't. So no row can refer to a row with such a key.
-- CRs at the very end of a line or of the file are ignored. Any other is bad input, even if only spaces
-  follow it.
-- A table can refer to itself, or to one that's declared above it. A `#` only starts a comment at the
-  start of a line.
+
+### Output
+- A verdict is printed at the time that the first node reaches it, unless `--each-node` is given. So
+  a retry may begin later than its abort's line.
+- "Written first by b" means that b came before the loser, though another commit may have come
+  before b.
+- A failed condition is printed with its number in plain form, so `n>=+01` reads `n>=1`.
+- A prune line counts history entries: one for each row written, row deleted, unique value stored
+  and parent referred to, and nothing else.
