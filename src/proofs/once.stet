@@ -23,6 +23,7 @@ pub proof fn takes_effect_at_most_once(
     and are_made_by(committed[late].changes, statements, second)
   claim committed[early].changes.is_empty() and committed[late].changes.is_empty()
 
+  // A row that either one changed would have been written by both.
   tries_write_the_same_rows(
     committed[early].changes,
     committed[late].changes,
