@@ -54,9 +54,10 @@ These are the rules that neither SPEC.md nor README.md gives.
   already printed. Timeouts come last in their millisecond, in the order that the tries were
   submitted. So a verdict then is in time, and the next try meets that millisecond's commits,
   crashes and restarts.
-- A `crash` line first takes down all its nodes and prints its losses, with no timeout lines. Tries
-  that move on do so in that order, and each goes past any nodes that are down before the next one
-  moves. If every node is down, all of a transaction's tries are lost in that millisecond.
+- A loss prints no timeout line. A `crash` line first takes down all its nodes and prints its
+  losses. Tries that move on do so in that order, and each goes past any nodes that are down before
+  the next one moves. If every node is down, all of a transaction's tries are lost in that
+  millisecond.
 - A node that hasn't reached an earlier try's commit can't know of it. There a retry may be refused
   for its statements, or run and be aborted for writing the same rows.
 
