@@ -236,7 +236,11 @@ fn Cluster.advance(edit self, id: Size) {
     for delay in @network.delays() { @schedule(@now + delay, :arrive(message)) }
   }
 
-  @announce(output.rulings.map(ruling => Event.ruled(id, ruling)))
+  // Most messages lead to no ruling, and this runs for each of them.
+  if not output.rulings.is_empty() {
+    @announce(output.rulings.map(ruling => Event.ruled(id, ruling)))
+  }
+
   @wind_clock()
 }
 
